@@ -1,0 +1,21 @@
+import feedmerge { Merger }
+
+pub fn at(seconds: Int) -> Moment { Moment.from_seconds(seconds) }
+
+pub fn merger_of(ids: [Str]) -> Merger<Text, Text> {
+  var merger = Merger<Text, Text>.new()
+  for id in ids { merger.join(id) }
+  merger
+}
+
+// Pushes an item that must be accepted. Its value is its feed and its time, as in "a5".
+pub fn send(edit merger: Merger<Text, Text>, id: Str, seconds: Int) {
+  expect merger.push(id, at(seconds), "{id}{seconds}") is :accepted
+}
+
+// Takes all the released items, and returns their values.
+pub fn drain(edit merger: Merger<Text, Text>) -> Text {
+  var values = List<Text>()
+  while merger.next() is some(item) { values.push(item.value) }
+  values.join(" ")
+}

@@ -1,0 +1,85 @@
+import feedmerge { Item }
+import ./helpers { at, drain, merger_of, send }
+
+test "items wait until every feed has passed them" {
+  var merger = merger_of(["a", "b"])
+  for seconds in [3, 1, 7] { send(edit merger, "a", seconds) }
+  send(edit merger, "b", 2)
+  merger.declare("a", at(10))
+  expect drain(edit merger) == "" and merger.size() == 4
+  merger.declare("b", at(5))
+  expect drain(edit merger) == "a1 b2 a3" and merger.size() == 1
+  expect merger.watermark == at(5)
+}
+
+test "an item at the watermark waits, since an earlier feed may still tie with it" {
+  var merger = merger_of(["b", "a"])
+  send(edit merger, "b", 5)
+  for id in ["a", "b"] { merger.declare(id, at(5)) }
+  expect drain(edit merger) == ""
+  send(edit merger, "a", 5)
+  for id in ["a", "b"] { merger.declare(id, at(5) + 1us) }
+  expect drain(edit merger) == "a5 b5"
+}
+
+test "one feed's ties keep the order in which they were pushed" {
+  var merger = merger_of(["a"])
+  for value in ["z", "x", "y"] { expect merger.push("a", at(1), value) is :accepted }
+  merger.declare("a", at(2))
+  expect drain(edit merger) == "z x y"
+}
+
+test "an item behind the combined watermark is handed back, even if none has been taken" {
+  var merger = merger_of(["a"])
+  merger.declare("a", at(5))
+  item = Item<Text, Text> { feed: "a", time: at(5) - 1us, value: "slow" }
+  expect merger.push(item.feed, item.time, item.value) == :late(item)
+  expect merger.size() == 0
+}
+
+test "an item that's only behind its own feed's watermark still takes its place" {
+  var merger = merger_of(["a", "b"])
+  merger.declare("a", at(10))
+  send(edit merger, "b", 4)
+  send(edit merger, "a", 3)
+  merger.declare("b", at(10))
+  expect drain(edit merger) == "a3 b4"
+}
+
+test "a watermark can't be taken back" {
+  var merger = merger_of(["a", "b"])
+  merger.declare("a", at(10))
+  merger.declare("a", at(2))
+  merger.declare("b", at(20))
+  expect merger.watermark == at(10)
+}
+
+test "a feed that joins holds the combined watermark, and doesn't pull it back" {
+  var merger = merger_of(["a"])
+  merger.declare("a", at(10))
+  merger.join("b")
+  merger.declare("b", at(3))
+  merger.declare("a", at(20))
+  expect merger.watermark == at(10) and merger.holdup() == "b"
+  expect merger.push("b", at(9), "old") is :late(_)
+  merger.declare("b", at(15))
+  expect merger.watermark == at(15)
+}
+
+test "the holdup is the slowest feed, and the first of several" {
+  expect merger_of([]).holdup() is none
+  var merger = merger_of(["c", "b", "a"])
+  expect merger.holdup() == "a"
+  merger.declare("a", at(5))
+  expect merger.holdup() == "b"
+  merger.declare("b", at(9))
+  merger.declare("c", at(7))
+  expect merger.holdup() == "a"
+}
+
+test "a feed has to join, and only once" {
+  var merger = merger_of(["a"])
+  expect merger.join("a") fails :already_joined
+  expect merger.push("b", at(1), "") fails :unknown_feed
+  expect merger.declare("b", at(1)) fails :unknown_feed
+}
