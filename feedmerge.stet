@@ -11,6 +11,9 @@ pub module
 import ./parts/backlog
 import ./parts/feed as feeds { Feed, beginning_of_time }
 
+// The latest Moment. No watermark can pass it, so an item with this time could never be released.
+const end_of_time = Moment.epoch() + (1 << 59) * 1us
+
 // An item has a `feed`, a `time` and a `value`.
 pub type Item<Id: Ordered + Owned, T: Owned> = backlog.Item<Id, T>
 
@@ -18,13 +21,14 @@ pub type Item<Id: Ordered + Owned, T: Owned> = backlog.Item<Id, T>
 pub type Outcome<Id: Ordered + Owned, T: Owned> = accepted | late(Item<Id, T>)
 
 // Why a call was refused. Such a call changes nothing.
-pub type Refusal = unknown_feed | already_joined
+pub type Refusal = unknown_feed | already_joined | time_out_of_range
 
 Refusal is Shown {
   fn text(self) -> Text {
     match self {
       :unknown_feed => "that feed hasn't joined the merge"
       :already_joined => "that feed has already joined the merge"
+      :time_out_of_range => "an item's time has to be before the latest Moment"
     }
   }
 }
@@ -37,10 +41,17 @@ pub type Merger<Id: Key + Ordered + Copy + Owned, T: Owned> {
   // The combined watermark. Everything before it has been released, so once `next` returns none,
   // no earlier item will ever come out.
   pub readonly watermark: Moment,
+  // The earliest watermark that would release every item that has been accepted.
+  past_newest: Moment,
 }
 
 pub fn Merger.new() -> Merger<Id, T> {
-  Merger { feeds: Map(), backlog: backlog.Backlog.new(), watermark: beginning_of_time }
+  Merger {
+    feeds: Map(),
+    backlog: backlog.Backlog.new(),
+    watermark: beginning_of_time,
+    past_newest: beginning_of_time,
+  }
 }
 
 // Adds a feed. The combined watermark stays where it is until this feed has passed it, so join all
@@ -50,12 +61,20 @@ pub fn Merger.join(edit self, id: Id) fails Refusal {
   @feeds[id] = Feed.new()
 }
 
+// Removes a feed that has ended. Its items still come out in their turn, and its id may join again.
+pub fn Merger.leave(edit self, id: Id) fails Refusal {
+  if @feeds.swap_remove(id) is none { fail :unknown_feed }
+  @advance()
+}
+
 // Takes in an item, or hands it back if its time is before the combined watermark.
 pub fn Merger.push(edit self, id: Id, time: Moment, take value: T) -> Outcome<Id, T> fails Refusal {
   if not @feeds.has(id) { fail :unknown_feed }
+  if time == end_of_time { fail :time_out_of_range }
   item = Item<Id, T> { feed: id, time, value }
   if time < @watermark { return :late(item) }
   @backlog.add(item)
+  @past_newest = max(@past_newest, time + 1us)
   :accepted
 }
 
@@ -85,8 +104,10 @@ pub fn Merger.holdup(self) -> Id? {
   (try slowest).1
 }
 
+// Moves the combined watermark as far as the active feeds allow. If there are none, there's nothing
+// to wait for, and it moves just far enough to release every item.
 fn Merger.advance(edit self) {
   var lowest: Moment? = none
   for _, feed in @feeds { lowest = min(lowest else feed.watermark, feed.watermark) }
-  if lowest is some(time) { @watermark = max(@watermark, time) }
+  @watermark = max(@watermark, lowest else @past_newest)
 }

@@ -83,3 +83,35 @@ test "a feed has to join, and only once" {
   expect merger.push("b", at(1), "") fails :unknown_feed
   expect merger.declare("b", at(1)) fails :unknown_feed
 }
+
+test "a feed that leaves holds nothing up, and its items keep their turn" {
+  var merger = merger_of(["a", "b"])
+  for seconds in [2, 8] { send(edit merger, "a", seconds) }
+  send(edit merger, "b", 3)
+  merger.declare("b", at(5))
+  merger.leave("a")
+  expect drain(edit merger) == "a2 b3" and merger.holdup() == "b"
+  expect merger.push("a", at(9), "") fails :unknown_feed
+  expect merger.leave("a") fails :unknown_feed
+}
+
+test "when the last feed leaves, everything is released, and the merge can start again" {
+  var merger = merger_of(["a"])
+  for seconds in [8, 2] { send(edit merger, "a", seconds) }
+  merger.leave("a")
+  expect drain(edit merger) == "a2 a8" and merger.watermark == at(8) + 1us
+  merger.join("a")
+  expect merger.push("a", at(8), "") is :late(_)
+  send(edit merger, "a", 9)
+}
+
+test "every time that's accepted can be released, at both ends of the range" {
+  first = at(0) - Duration.from_seconds(Int.max_value())
+  last = at(0) + Duration.from_seconds(Int.max_value())
+  var merger = merger_of(["a"])
+  expect merger.push("a", last, "last") fails :time_out_of_range
+  expect merger.push("a", last - 1us, "latest") is :accepted
+  expect merger.push("a", first, "first") is :accepted
+  merger.leave("a")
+  expect drain(edit merger) == "first latest"
+}
