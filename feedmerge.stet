@@ -10,9 +10,19 @@ pub module
 
 import ./parts/backlog
 import ./parts/feed as feeds { Feed, beginning_of_time }
+import ./parts/lag
+
+pub type Window = lag.Window
+
+pub type Span = lag.Span
 
 // The latest Moment. No watermark can pass it, so an item with this time could never be released.
 const end_of_time = Moment.epoch() + (1 << 59) * 1us
+
+// How one feed is treated.
+pub type Options = feeds.Options
+pub type Policy = feeds.Policy
+pub type Learning = lag.Learning
 
 // An item has a `feed`, a `time` and a `value`.
 pub type Item<Id: Ordered + Owned, T: Owned> = backlog.Item<Id, T>
@@ -56,9 +66,9 @@ pub fn Merger.new() -> Merger<Id, T> {
 
 // Adds a feed. The combined watermark stays where it is until this feed has passed it, so join all
 // the feeds that you know of before you push anything.
-pub fn Merger.join(edit self, id: Id) fails Refusal {
+pub fn Merger.join(edit self, id: Id, options: Options = Options {}) fails Refusal {
   if @feeds.has(id) { fail :already_joined }
-  @feeds[id] = Feed.new()
+  @feeds[id] = Feed.new(options)
 }
 
 // Removes a feed that has ended. Its items still come out in their turn, and its id may join again.
@@ -67,23 +77,34 @@ pub fn Merger.leave(edit self, id: Id) fails Refusal {
   @advance()
 }
 
-// Takes in an item, or hands it back if its time is before the combined watermark.
+// Takes in an item, or hands it back if its time is before the combined watermark. A late item
+// still counts toward its feed's learned lag.
 pub fn Merger.push(edit self, id: Id, time: Moment, take value: T) -> Outcome<Id, T> fails Refusal {
-  if not @feeds.has(id) { fail :unknown_feed }
+  edit feed = @feeds.get(id) else fail :unknown_feed
   if time == end_of_time { fail :time_out_of_range }
-  item = Item<Id, T> { feed: id, time, value }
-  if time < @watermark { return :late(item) }
+  was_ahead = feed.watermark > @watermark
+  feed.observe(time)
+  outcome = @admit(Item { feed: id, time, value })
+
+  // A feed that was ahead held nothing back, so the others needn't be looked at.
+  if not was_ahead { @advance() }
+  outcome
+}
+
+fn Merger.admit(edit self, take item: Item<Id, T>) -> Outcome<Id, T> {
+  if item.time < @watermark { return :late(item) }
+  @past_newest = max(@past_newest, item.time + 1us)
   @backlog.add(item)
-  @past_newest = max(@past_newest, time + 1us)
   :accepted
 }
 
-// Says that nothing more is expected from a feed before `watermark`. A feed's watermark never goes
-// backward, so an earlier one leaves it as it was.
+// Says that nothing more is expected from a feed before `watermark`. This works under any Policy,
+// so it's also a heartbeat. A feed's watermark never goes backward, so an earlier one is ignored.
 pub fn Merger.declare(edit self, id: Id, watermark: Moment) fails Refusal {
   edit feed = @feeds.get(id) else fail :unknown_feed
+  was_ahead = feed.watermark > @watermark
   feed.declare(watermark)
-  @advance()
+  if not was_ahead { @advance() }
 }
 
 // Removes and returns the next released item, or returns none if no more are released yet.

@@ -1,10 +1,10 @@
-import feedmerge { Merger }
+import feedmerge { Merger, Options }
 
 pub fn at(seconds: Int) -> Moment { Moment.from_seconds(seconds) }
 
-pub fn merger_of(ids: [Str]) -> Merger<Text, Text> {
+pub fn merger_of(ids: [Str], options: Options = Options {}) -> Merger<Text, Text> {
   var merger = Merger<Text, Text>.new()
-  for id in ids { merger.join(id) }
+  for id in ids { merger.join(id, options) }
   merger
 }
 

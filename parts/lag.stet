@@ -1,0 +1,38 @@
+// Learns how far a feed's watermark should trail its newest item.
+
+pub type Span = Duration where it >= 0s
+pub type Window = Int where it >= 1
+
+// An item's disorder is how far it's behind the newest item that its feed sent before it. The lag
+// is the worst recent disorder, kept between `at_least` and `at_most`. Until some has been seen,
+// the lag is `at_least`. `at_most` keeps one stray old item from stalling the merge.
+//
+// A disorder counts for at least `window` more items, and is forgotten within twice that many.
+pub data Learning { at_least: Span = 0s, at_most: Span, window: Window = 1000 }
+  where at_least <= at_most
+
+// Items are counted off in windows, and only the worst disorder of this window and of the last is
+// kept, so the time and the memory don't depend on the window's size.
+pub type Learner {
+  pub readonly learning: Learning,
+  items_in_window: Size = 0,
+  worst: Span = 0s,
+  worst_before: Span = 0s,
+}
+
+pub fn Learner.new(learning: Learning) -> Learner { Learner { learning } }
+
+pub fn Learner.observe(edit self, disorder: Span) {
+  if @items_in_window >= @learning.window {
+    @worst_before = @worst
+    @worst = 0s
+    @items_in_window = 0
+  }
+
+  @worst = max(@worst, disorder)
+  @items_in_window += 1
+}
+
+pub fn Learner.lag(self) -> Span {
+  max(@worst, @worst_before).clamp(@learning.at_least, @learning.at_most)
+}

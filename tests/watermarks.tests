@@ -1,0 +1,46 @@
+import feedmerge { Learning, Options }
+import ./helpers { at, drain, merger_of, send }
+
+test "a fixed lag trails the newest item" {
+  var merger = merger_of(["a"], Options { watermark: :fixed_lag(3s) })
+  for seconds in [10, 7, 12, 9] { send(edit merger, "a", seconds) }
+  expect merger.watermark == at(9) and drain(edit merger) == "a7"
+  expect merger.push("a", at(8), "") is :late(_)
+  send(edit merger, "a", 20)
+  expect merger.watermark == at(17) and drain(edit merger) == "a9 a10 a12"
+}
+
+test "a late item teaches the lag, so the next one like it is in time" {
+  var merger = merger_of(["a"], Options { watermark: :learned(Learning { at_most: 1m }) })
+  send(edit merger, "a", 10)
+  expect merger.push("a", at(6), "") is :late(_)
+  expect merger.watermark == at(10)
+  for seconds in [20, 16] { send(edit merger, "a", seconds) }
+  expect merger.watermark == at(16)
+}
+
+test "one ancient item costs no more than the longest lag, and is then forgotten" {
+  learning = Learning { at_most: 5s, window: 2 }
+  var merger = merger_of(["a"], Options { watermark: :learned(learning) })
+  send(edit merger, "a", 1000)
+  expect merger.push("a", at(0), "") is :late(_)
+  for (seconds, watermark) in [(1010, 1005), (1020, 1015), (1030, 1030)] {
+    send(edit merger, "a", seconds)
+    expect merger.watermark == at(watermark)
+  }
+}
+
+test "a feed with a lag can declare a watermark too" {
+  var merger = merger_of(["a"], Options { watermark: :fixed_lag(3s) })
+  send(edit merger, "a", 10)
+  merger.declare("a", at(11))
+  send(edit merger, "a", 12)
+  expect merger.watermark == at(11) and drain(edit merger) == "a10"
+}
+
+test "a timestamp far in the future releases nothing that another feed hasn't passed" {
+  var merger = merger_of(["a", "b"], Options { watermark: :fixed_lag(0s) })
+  send(edit merger, "a", 99_000_000_000)
+  for seconds in [1, 2] { send(edit merger, "b", seconds) }
+  expect merger.watermark == at(2) and drain(edit merger) == "b1"
+}
