@@ -17,3 +17,4 @@
 ## Other rules
 - A call that's refused changes nothing, and isn't a sign of life from its feed.
 - An item at the very last Moment, some 18,000 years from now, is refused, since no watermark could pass it.
+- Any push or declaration is a sign of life, even a late item or a watermark that doesn't move.

@@ -82,7 +82,7 @@ pub fn Merger.leave(edit self, id: Id) fails Refusal {
 pub fn Merger.push(edit self, id: Id, time: Moment, take value: T) -> Outcome<Id, T> fails Refusal {
   edit feed = @feeds.get(id) else fail :unknown_feed
   if time == end_of_time { fail :time_out_of_range }
-  was_ahead = feed.watermark > @watermark
+  was_ahead = feed.is_ahead_of(@watermark)
   feed.observe(time)
   outcome = @admit(Item { feed: id, time, value })
 
@@ -102,9 +102,16 @@ fn Merger.admit(edit self, take item: Item<Id, T>) -> Outcome<Id, T> {
 // so it's also a heartbeat. A feed's watermark never goes backward, so an earlier one is ignored.
 pub fn Merger.declare(edit self, id: Id, watermark: Moment) fails Refusal {
   edit feed = @feeds.get(id) else fail :unknown_feed
-  was_ahead = feed.watermark > @watermark
+  was_ahead = feed.is_ahead_of(@watermark)
   feed.declare(watermark)
   if not was_ahead { @advance() }
+}
+
+// Sets aside each feed that has been silent for its `idle_after`, until it next pushes or declares.
+// Call this regularly, since a silence is timed from the first tick after the feed was last heard.
+pub fn Merger.tick(edit self, now: MonotonicTime) {
+  for _, edit feed in @feeds { feed.tick(now) }
+  @advance()
 }
 
 // Removes and returns the next released item, or returns none if no more are released yet.
@@ -118,6 +125,7 @@ pub fn Merger.size(self) -> Size { @backlog.size() }
 pub fn Merger.holdup(self) -> Id? {
   var slowest: (Moment, Id)? = none
   for id, feed in @feeds {
+    if not feed.is_active() { continue }
     if slowest is some(lowest) and (lowest.0, lowest.1) < (feed.watermark, id) { continue }
     slowest = (feed.watermark, id)
   }
@@ -129,6 +137,9 @@ pub fn Merger.holdup(self) -> Id? {
 // to wait for, and it moves just far enough to release every item.
 fn Merger.advance(edit self) {
   var lowest: Moment? = none
-  for _, feed in @feeds { lowest = min(lowest else feed.watermark, feed.watermark) }
+  for _, feed in @feeds {
+    if feed.is_active() { lowest = min(lowest else feed.watermark, feed.watermark) }
+  }
+
   @watermark = max(@watermark, lowest else @past_newest)
 }

@@ -9,13 +9,22 @@ pub const beginning_of_time = Moment.epoch() - (1 << 59) * 1us
 // also trail the feed's newest item, by a lag that you give or one that's learned.
 pub type Policy = declared | fixed_lag(Span) | learned(Learning)
 
-pub data Options { watermark: Policy = :declared }
+pub data Options {
+  watermark: Policy = :declared,
+  // How long the feed may be silent before it's set aside. With none, it's waited for forever.
+  idle_after: Span? = none,
+}
+
+// A silence is timed from the first tick that finds it, so it's never overestimated.
+type Activity = heard | silent_since(MonotonicTime) | idle
 
 pub type Feed {
   pub readonly watermark: Moment = beginning_of_time,
   newest: Moment = beginning_of_time,
   // This is none if the watermark is only declared.
   learner: Learner?,
+  idle_after: Span?,
+  activity: Activity = :heard,
 }
 
 pub fn Feed.new(options: Options) -> Feed {
@@ -25,16 +34,35 @@ pub fn Feed.new(options: Options) -> Feed {
     :learned(learning) => Learner.new(learning)
   }
 
-  Feed { learner }
+  Feed { learner, idle_after: options.idle_after }
 }
 
-pub fn Feed.declare(edit self, watermark: Moment) { @watermark = max(@watermark, watermark) }
+pub fn Feed.is_active(self) -> Bool { @activity is not :idle }
+
+// Whether the feed is active and past the combined watermark, so that it holds nothing back.
+pub fn Feed.is_ahead_of(self, combined: Moment) -> Bool { @is_active() and @watermark > combined }
+
+pub fn Feed.declare(edit self, watermark: Moment) {
+  @activity = :heard
+  @watermark = max(@watermark, watermark)
+}
 
 // Notes the time of an item that the feed sent.
 pub fn Feed.observe(edit self, time: Moment) {
+  @activity = :heard
   @newest = max(@newest, time)
   if edit @learner is some(learner) {
     learner.observe(@newest - time)
     @watermark = max(@watermark, @newest - learner.lag())
+  }
+}
+
+pub fn Feed.tick(edit self, now: MonotonicTime) {
+  match @activity {
+    :heard => @activity = :silent_since(now)
+    :silent_since(start) => if @idle_after is some(limit) and now - start >= limit {
+      @activity = :idle
+    }
+    :idle => {}
   }
 }

@@ -2,6 +2,8 @@ import feedmerge { Merger, Options }
 
 pub fn at(seconds: Int) -> Moment { Moment.from_seconds(seconds) }
 
+pub fn clock(seconds: Int) -> MonotonicTime { MonotonicTime.distant_past() + seconds * 1s }
+
 pub fn merger_of(ids: [Str], options: Options = Options {}) -> Merger<Text, Text> {
   var merger = Merger<Text, Text>.new()
   for id in ids { merger.join(id, options) }

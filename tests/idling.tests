@@ -1,0 +1,76 @@
+import feedmerge { Options }
+import ./helpers { at, clock, drain, merger_of, send }
+
+const options = Options { watermark: :fixed_lag(0s), idle_after: 10s }
+
+test "a silent feed is set aside when its time is up, and no sooner" {
+  var merger = merger_of(["a", "b"], options)
+  merger.tick(clock(0))
+  for seconds in [1, 2] { send(edit merger, "a", seconds) }
+  merger.tick(clock(10) - 1us)
+  expect drain(edit merger) == "" and merger.holdup() == "b"
+  merger.tick(clock(10))
+  expect drain(edit merger) == "a1" and merger.holdup() == "a"
+}
+
+test "a feed with no timeout is waited for" {
+  var merger = merger_of(["a"])
+  merger.tick(clock(0))
+  merger.tick(MonotonicTime.distant_future())
+  expect merger.holdup() == "a"
+}
+
+test "a heartbeat or a late item starts the timeout again" {
+  var merger = merger_of(["a"], options)
+  merger.declare("a", at(5))
+  merger.tick(clock(0))
+  if each(true, false) {
+    merger.declare("a", at(5))
+  } else {
+    expect merger.push("a", at(1), "") is :late(_)
+  }
+
+  for seconds in [10, 19] { merger.tick(clock(seconds)) }
+  expect merger.holdup() == "a"
+  merger.tick(clock(20))
+  expect merger.holdup() is none
+}
+
+test "a feed that wakes up holds the combined watermark, and doesn't pull it back" {
+  var merger = merger_of(["a", "b"], options)
+  send(edit merger, "b", 1)
+  merger.tick(clock(0))
+  send(edit merger, "a", 50)
+  merger.tick(clock(10))
+  expect merger.watermark == at(50)
+
+  expect merger.push("b", at(2), "") is :late(_)
+  send(edit merger, "a", 70)
+  expect merger.watermark == at(50) and merger.holdup() == "b"
+  send(edit merger, "b", 60)
+  expect merger.watermark == at(60) and drain(edit merger) == "b1 a50"
+}
+
+test "when every feed is silent, no item is stranded, and the first to wake carries on alone" {
+  var merger = merger_of(["a", "b"], options)
+  send(edit merger, "a", 7)
+  send(edit merger, "b", 3)
+  for seconds in [0, 10] { merger.tick(clock(seconds)) }
+  expect drain(edit merger) == "b3 a7" and merger.watermark == at(7) + 1us
+  for seconds in [8, 9] { send(edit merger, "b", seconds) }
+  expect drain(edit merger) == "b8"
+}
+
+test "a feed that was set aside ahead of the others counts again as soon as it wakes" {
+  var merger = merger_of(["a", "b"], options)
+  merger.declare("a", at(100))
+  for seconds in [0, 10] { merger.tick(clock(seconds)) }
+  send(edit merger, "a", 5)
+  expect merger.watermark == at(100) and drain(edit merger) == "a5"
+}
+
+test "a clock that goes backward sets nobody aside" {
+  var merger = merger_of(["a"], options)
+  for seconds in [100, 0, 50] { merger.tick(clock(seconds)) }
+  expect merger.holdup() == "a"
+}
