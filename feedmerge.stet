@@ -24,6 +24,10 @@ pub type Options = feeds.Options
 pub type Policy = feeds.Policy
 pub type Learning = lag.Learning
 
+// A feed's `state`, `watermark` and `lag`.
+pub type Status = feeds.Status
+pub type State = feeds.State
+
 // An item has a `feed`, a `time` and a `value`.
 pub type Item<Id: Ordered + Owned, T: Owned> = backlog.Item<Id, T>
 
@@ -110,7 +114,7 @@ pub fn Merger.declare(edit self, id: Id, watermark: Moment) fails Refusal {
 // Sets aside each feed that has been silent for its `idle_after`, until it next pushes or declares.
 // Call this regularly, since a silence is timed from the first tick after the feed was last heard.
 pub fn Merger.tick(edit self, now: MonotonicTime) {
-  for _, edit feed in @feeds { feed.tick(now) }
+  for _, edit feed in @feeds { feed.tick(now, @watermark) }
   @advance()
 }
 
@@ -119,6 +123,18 @@ pub fn Merger.next(edit self) -> Item<Id, T>? { @backlog.take_before(@watermark)
 
 // How many items have been accepted and not yet taken by `next`.
 pub fn Merger.size(self) -> Size { @backlog.size() }
+
+// Returns the feeds that have joined and not left, in the feed order.
+pub fn Merger.feed_ids(self) -> List<Id> { @feeds.keys().sorted() }
+
+// Returns none if the feed hasn't joined, or has left.
+pub fn Merger.status(self, id: Id) -> Status? { (try @feeds.get(id)).status(@watermark) }
+
+// Whether you should stop reading a feed for now, because it's more than its `max_lead` ahead.
+// Items that were already on their way can still be pushed.
+pub fn Merger.is_paused(self, id: Id) -> Bool {
+  @feeds.get(id) is some(feed) and feed.is_paused(@watermark)
+}
 
 // Names the feed that's holding things up, which is the active one with the lowest watermark, or
 // the first of those in the feed order. Returns none if no feed is active.

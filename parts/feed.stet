@@ -13,7 +13,17 @@ pub data Options {
   watermark: Policy = :declared,
   // How long the feed may be silent before it's set aside. With none, it's waited for forever.
   idle_after: Span? = none,
+  // How far the feed's watermark may run ahead of the combined one before the feed is paused. With
+  // none, it's never paused.
+  max_lead: Span? = none,
 }
+
+// A `paused` feed is too far ahead, and shouldn't be read for now. An `idle` one has been set
+// aside, and should still be read, so that it can wake up.
+pub type State = running | paused | idle
+
+// `lag` is how far the watermark is being kept behind new items, or none if it's only declared.
+pub data Status { state: State, watermark: Moment, lag: Duration? }
 
 // A silence is timed from the first tick that finds it, so it's never overestimated.
 type Activity = heard | silent_since(MonotonicTime) | idle
@@ -24,6 +34,7 @@ pub type Feed {
   // This is none if the watermark is only declared.
   learner: Learner?,
   idle_after: Span?,
+  max_lead: Span?,
   activity: Activity = :heard,
 }
 
@@ -34,13 +45,29 @@ pub fn Feed.new(options: Options) -> Feed {
     :learned(learning) => Learner.new(learning)
   }
 
-  Feed { learner, idle_after: options.idle_after }
+  Feed { learner, idle_after: options.idle_after, max_lead: options.max_lead }
 }
 
 pub fn Feed.is_active(self) -> Bool { @activity is not :idle }
 
 // Whether the feed is active and past the combined watermark, so that it holds nothing back.
 pub fn Feed.is_ahead_of(self, combined: Moment) -> Bool { @is_active() and @watermark > combined }
+
+pub fn Feed.is_paused(self, combined: Moment) -> Bool {
+  @is_active() and @max_lead is some(limit) and @watermark - combined > limit
+}
+
+pub fn Feed.status(self, combined: Moment) -> Status {
+  state: State = if @is_paused(combined) {
+    :paused
+  } else if @is_active() {
+    :running
+  } else {
+    :idle
+  }
+
+  Status { state, watermark: @watermark, lag: @learner.map(learner => learner.lag()) }
+}
 
 pub fn Feed.declare(edit self, watermark: Moment) {
   @activity = :heard
@@ -57,7 +84,10 @@ pub fn Feed.observe(edit self, time: Moment) {
   }
 }
 
-pub fn Feed.tick(edit self, now: MonotonicTime) {
+pub fn Feed.tick(edit self, now: MonotonicTime, combined: Moment) {
+  // A paused feed is silent because it was asked to be, so that time isn't held against it.
+  if @is_paused(combined) { return }
+
   match @activity {
     :heard => @activity = :silent_since(now)
     :silent_since(start) => if @idle_after is some(limit) and now - start >= limit {
