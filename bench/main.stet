@@ -1,0 +1,40 @@
+// Times ten million items through a merge, with few feeds and with many.
+
+import feedmerge { Learning, Merger, Options }
+import random
+
+const item_count = 10_000_000
+
+// An item is sent each microsecond, and is up to `disorder` microseconds old. With no disorder the
+// feeds take turns, which is the slowest case, since each push comes from the feed that's furthest
+// behind.
+fn measure(feed_count: Int, disorder: Int) {
+  var merger = Merger<Int, Int>.new(), rng = random.new(1), released = 0, late = 0, most_held = 0
+  for id in 0..feed_count {
+    merger.join(id, Options { watermark: :learned(Learning { at_most: 10s }) })
+  }
+
+  start = Clock.monotonic()
+  for n in 0..item_count {
+    id = if disorder == 0 { n % feed_count } else { rng.below(feed_count) }
+    time = Moment.epoch() + (n - rng.below(disorder + 1)) * 1us
+    if merger.push(id, time, n) is :late(_) { late += 1 }
+    most_held = max(most_held, merger.size())
+    while merger.next() is not none { released += 1 }
+  }
+
+  for id in 0..feed_count { merger.leave(id) }
+  while merger.next() is not none { released += 1 }
+  if released + late != item_count { panic("every item is released or late") }
+
+  nanoseconds = (Clock.monotonic() - start).micros() * 1000 / item_count
+  Console.print(
+    "{feed_count} feeds, disorder {disorder} us: {nanoseconds} ns an item, {late} late, at most {most_held} held"
+  )
+}
+
+fn main() {
+  for feed_count in [8, 1000] {
+    for disorder in [0, 1000, 1_000_000] { measure(feed_count, disorder) }
+  }
+}
