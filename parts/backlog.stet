@@ -9,18 +9,44 @@ pub type Backlog<Id: Ordered + Owned, T: Owned> {
   heap: Heap<Entry<Id, T>>,
   pub readonly arrivals: Int,
 }
+  claim is_heap(@heap.items(), comes_first)
 
-pub fn Backlog.new() -> Backlog<Id, T> { Backlog { heap: Heap(), arrivals: 0 } }
+pub fn Backlog.new() -> Backlog<Id, T> {
+  claim result.entries().size == 0 and result.arrivals == 0
+
+  Backlog { heap: Heap(), arrivals: 0 }
+}
 
 pub fn Backlog.size(self) -> Size { @heap.size }
 
 pub fn Backlog.add(edit self, take item: Item<Id, T>) {
+  claim is_permutation(
+    @entries(),
+    (old self).entries() + [Entry { item: old item, arrival: old @arrivals }],
+  )
+  claim @arrivals == old @arrivals + 1
+
   @heap.push(Entry { item, arrival: @arrivals }, comes_first)
   @arrivals += 1
 }
 
 // Removes and returns the first item, if its time is before `limit`.
 pub fn Backlog.take_before(edit self, limit: Moment) -> Item<Id, T>? {
+  spec before = (old self).entries()
+
+  claim (result is none) == every entry in before { entry.item.time >= limit }
+  claim @arrivals == old @arrivals
+  claim if result is some(item) {
+    before.size > 0
+      and identical(item, before[0].item)
+      and item.time < limit
+      and is_permutation(@entries() + [before[0]], before)
+      and every entry in before { are_in_order(before[0], entry) }
+  } else {
+    identical(@entries(), before)
+  }
+
+  proof heap_root_is_minimum(@heap.items(), comes_first)
   first = try @heap.peek()
   if first.item.time >= limit { return none }
   entry = try @heap.pop(comes_first)
@@ -31,4 +57,10 @@ fn comes_first<Id: Ordered + Owned, T: Owned>(a: Entry<Id, T>, b: Entry<Id, T>) 
   if a.item.time != b.item.time { return a.item.time < b.item.time }
   if a.item.feed != b.item.feed { return a.item.feed < b.item.feed }
   a.arrival < b.arrival
+}
+
+pub spec fn Backlog.entries(self) -> [Entry<Id, T>] { @heap.items() }
+
+pub spec fn are_in_order<Id: Ordered + Owned, T: Owned>(a: Entry<Id, T>, b: Entry<Id, T>) -> Bool {
+  (a.item.time, a.item.feed, a.arrival) <= (b.item.time, b.item.feed, b.arrival)
 }
