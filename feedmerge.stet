@@ -12,10 +12,6 @@ import ./parts/backlog
 import ./parts/feed as feeds { Feed, beginning_of_time }
 import ./parts/lag
 
-pub type Window = lag.Window
-
-pub type Span = lag.Span
-
 // The latest Moment. No watermark can pass it, so an item with this time could never be released.
 const end_of_time = Moment.epoch() + (1 << 59) * 1us
 
@@ -23,6 +19,8 @@ const end_of_time = Moment.epoch() + (1 << 59) * 1us
 pub type Options = feeds.Options
 pub type Policy = feeds.Policy
 pub type Learning = lag.Learning
+pub type Span = lag.Span
+pub type Window = lag.Window
 
 // A feed's `state`, `watermark` and `lag`.
 pub type Status = feeds.Status
@@ -58,6 +56,19 @@ pub type Merger<Id: Key + Ordered + Copy + Owned, T: Owned> {
   // The earliest watermark that would release every item that has been accepted.
   past_newest: Moment,
 }
+  claim every entry in @waiting() { entry.item.time < @past_newest }
+
+  // The combined watermark never goes backward, and never moves past an active feed.
+  claim every pub method {
+    @watermark == old @watermark
+      or @watermark > old @watermark and every _, feed in @feeds {
+        if feed.is_active() { feed.watermark >= @watermark }
+      }
+  }
+
+  // Nor does it lag. Either an active feed is holding it, or everything has been released.
+  claim (any _, feed in @feeds { feed.is_active() and feed.watermark <= @watermark })
+    or (every _, feed in @feeds { not feed.is_active() }) and @past_newest <= @watermark
 
 pub fn Merger.new() -> Merger<Id, T> {
   Merger {
@@ -78,7 +89,7 @@ pub fn Merger.join(edit self, id: Id, options: Options = Options {}) fails Refus
 // Removes a feed that has ended. Its items still come out in their turn, and its id may join again.
 pub fn Merger.leave(edit self, id: Id) fails Refusal {
   if @feeds.swap_remove(id) is none { fail :unknown_feed }
-  @advance()
+  advance(edit @watermark, @feeds, @past_newest)
 }
 
 // Takes in an item, or hands it back if its time is before the combined watermark. A late item
@@ -88,18 +99,19 @@ pub fn Merger.push(edit self, id: Id, time: Moment, take value: T) -> Outcome<Id
   if time == end_of_time { fail :time_out_of_range }
   was_ahead = feed.is_ahead_of(@watermark)
   feed.observe(time)
-  outcome = @admit(Item { feed: id, time, value })
+
+  item = Item<Id, T> { feed: id, time, value }
+  outcome: Outcome<Id, T> = if time < @watermark {
+    :late(item)
+  } else {
+    @backlog.add(item)
+    @past_newest = max(@past_newest, time + 1us)
+    :accepted
+  }
 
   // A feed that was ahead held nothing back, so the others needn't be looked at.
-  if not was_ahead { @advance() }
+  if not was_ahead { advance(edit @watermark, @feeds, @past_newest) }
   outcome
-}
-
-fn Merger.admit(edit self, take item: Item<Id, T>) -> Outcome<Id, T> {
-  if item.time < @watermark { return :late(item) }
-  @past_newest = max(@past_newest, item.time + 1us)
-  @backlog.add(item)
-  :accepted
 }
 
 // Says that nothing more is expected from a feed before `watermark`. This works under any Policy,
@@ -108,14 +120,14 @@ pub fn Merger.declare(edit self, id: Id, watermark: Moment) fails Refusal {
   edit feed = @feeds.get(id) else fail :unknown_feed
   was_ahead = feed.is_ahead_of(@watermark)
   feed.declare(watermark)
-  if not was_ahead { @advance() }
+  if not was_ahead { advance(edit @watermark, @feeds, @past_newest) }
 }
 
 // Sets aside each feed that has been silent for its `idle_after`, until it next pushes or declares.
 // Call this regularly, since a silence is timed from the first tick after the feed was last heard.
 pub fn Merger.tick(edit self, now: MonotonicTime) {
   for _, edit feed in @feeds { feed.tick(now, @watermark) }
-  @advance()
+  advance(edit @watermark, @feeds, @past_newest)
 }
 
 // Removes and returns the next released item, or returns none if no more are released yet.
@@ -151,11 +163,32 @@ pub fn Merger.holdup(self) -> Id? {
 
 // Moves the combined watermark as far as the active feeds allow. If there are none, there's nothing
 // to wait for, and it moves just far enough to release every item.
-fn Merger.advance(edit self) {
+fn advance<Id: Key>(edit watermark: Moment, all: Map<Id, Feed>, past_newest: Moment) {
+  watermark = max(watermark, lowest_watermark(all) else past_newest)
+}
+
+// Returns the lowest of the active feeds' watermarks.
+fn lowest_watermark<Id: Key>(all: Map<Id, Feed>) -> Moment? {
+  claim every _, feed in all {
+    if feed.is_active() { result is some(time) and time <= feed.watermark }
+  }
+
+  claim if result is some(time) {
+    any _, feed in all { feed.is_active() and feed.watermark == time }
+  }
+
   var lowest: Moment? = none
-  for _, feed in @feeds {
+  for _, feed in all {
     if feed.is_active() { lowest = min(lowest else feed.watermark, feed.watermark) }
   }
 
-  @watermark = max(@watermark, lowest else @past_newest)
+  lowest
 }
+
+// The rest is only for claims.
+
+// An item, and how many were accepted before it.
+pub type Entry<Id: Ordered + Owned, T: Owned> = backlog.Entry<Id, T>
+
+// The items that have been accepted and not yet taken.
+pub spec fn Merger.waiting(self) -> [Entry<Id, T>] { @backlog.entries() }
