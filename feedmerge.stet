@@ -70,7 +70,14 @@ pub type Merger<Id: Key + Ordered + Copy + Owned, T: Owned> {
   claim (any _, feed in @feeds { feed.is_active() and feed.watermark <= @watermark })
     or (every _, feed in @feeds { not feed.is_active() }) and @past_newest <= @watermark
 
+  // Only `push` and `next` change which items are waiting.
+  claim every pub method except [push, next] {
+    identical(@waiting(), (old self).waiting()) and @accepted_count() == (old self).accepted_count()
+  }
+
 pub fn Merger.new() -> Merger<Id, T> {
+  claim result.waiting().size == 0 and result.accepted_count() == 0
+
   Merger {
     feeds: Map(),
     backlog: backlog.Backlog.new(),
@@ -95,6 +102,19 @@ pub fn Merger.leave(edit self, id: Id) fails Refusal {
 // Takes in an item, or hands it back if its time is before the combined watermark. A late item
 // still counts toward its feed's learned lag.
 pub fn Merger.push(edit self, id: Id, time: Moment, take value: T) -> Outcome<Id, T> fails Refusal {
+  spec pushed = Item<Id, T> { feed: id, time, value: old value }
+  spec arrival = (old self).accepted_count()
+
+  claim fails == (not (old @feeds).has(id) or time == end_of_time)
+  claim if succeeds { (result is :late(_)) == (time < old @watermark) }
+  claim if succeeds and result is :late(returned) { identical(returned, pushed) }
+  claim if succeeds and result is :accepted {
+    is_permutation(@waiting(), (old self).waiting() + [Entry { item: pushed, arrival }])
+      and @accepted_count() == arrival + 1
+  } else {
+    identical(@waiting(), (old self).waiting()) and @accepted_count() == arrival
+  }
+
   edit feed = @feeds.get(id) else fail :unknown_feed
   if time == end_of_time { fail :time_out_of_range }
   was_ahead = feed.is_ahead_of(@watermark)
@@ -131,7 +151,24 @@ pub fn Merger.tick(edit self, now: MonotonicTime) {
 }
 
 // Removes and returns the next released item, or returns none if no more are released yet.
-pub fn Merger.next(edit self) -> Item<Id, T>? { @backlog.take_before(@watermark) }
+pub fn Merger.next(edit self) -> Item<Id, T>? {
+  spec before = (old self).waiting()
+
+  claim (result is none) == every entry in before { entry.item.time >= @watermark }
+  claim if result is some(item) {
+    before.size > 0
+      and identical(item, before[0].item)
+      and item.time < @watermark
+      and is_permutation(@waiting() + [before[0]], before)
+      and every entry in before { backlog.are_in_order(before[0], entry) }
+  } else {
+    identical(@waiting(), before)
+  }
+
+  claim @watermark == old @watermark and @accepted_count() == (old self).accepted_count()
+
+  @backlog.take_before(@watermark)
+}
 
 // How many items have been accepted and not yet taken by `next`.
 pub fn Merger.size(self) -> Size { @backlog.size() }
@@ -192,3 +229,5 @@ pub type Entry<Id: Ordered + Owned, T: Owned> = backlog.Entry<Id, T>
 
 // The items that have been accepted and not yet taken.
 pub spec fn Merger.waiting(self) -> [Entry<Id, T>] { @backlog.entries() }
+
+pub spec fn Merger.accepted_count(self) -> Int { @backlog.arrivals }
