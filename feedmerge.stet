@@ -70,6 +70,23 @@ pub type Merger<Id: Key + Ordered + Copy + Owned, T: Owned> {
   claim (any _, feed in @feeds { feed.is_active() and feed.watermark <= @watermark })
     or (every _, feed in @feeds { not feed.is_active() }) and @past_newest <= @watermark
 
+  // No silence is being timed for a paused feed, so it has its whole timeout when it resumes.
+  claim every _, feed in @feeds {
+    if feed.is_paused(@watermark) { feed.activity is :heard }
+  }
+
+  // Only `tick` sets a feed aside, or starts to time its silence.
+  claim every pub method except [tick] {
+    every id, feed in @feeds {
+      feed.activity is :heard or (old @feeds).get(id) is some(was) and was.activity == feed.activity
+    }
+  }
+
+  // A call that's refused changes nothing.
+  claim every pub method {
+    if fails { identical(self, old self) }
+  }
+
   // Only `push` and `next` change which items are waiting.
   claim every pub method except [push, next] {
     identical(@waiting(), (old self).waiting()) and @accepted_count() == (old self).accepted_count()
@@ -106,6 +123,7 @@ pub fn Merger.push(edit self, id: Id, time: Moment, take value: T) -> Outcome<Id
   spec arrival = (old self).accepted_count()
 
   claim fails == (not (old @feeds).has(id) or time == end_of_time)
+  claim if succeeds { @feeds.get(id) is some(sender) and sender.activity is :heard }
   claim if succeeds { (result is :late(_)) == (time < old @watermark) }
   claim if succeeds and result is :late(returned) { identical(returned, pushed) }
   claim if succeeds and result is :accepted {
@@ -137,6 +155,13 @@ pub fn Merger.push(edit self, id: Id, time: Moment, take value: T) -> Outcome<Id
 // Says that nothing more is expected from a feed before `watermark`. This works under any Policy,
 // so it's also a heartbeat. A feed's watermark never goes backward, so an earlier one is ignored.
 pub fn Merger.declare(edit self, id: Id, watermark: Moment) fails Refusal {
+  claim fails == not (old @feeds).has(id)
+  claim if (old @feeds).get(id) is some(was) {
+    @feeds.get(id) is some(sender)
+      and sender.activity is :heard
+      and sender.watermark == max(was.watermark, watermark)
+  }
+
   edit feed = @feeds.get(id) else fail :unknown_feed
   was_ahead = feed.is_ahead_of(@watermark)
   feed.declare(watermark)
@@ -146,6 +171,22 @@ pub fn Merger.declare(edit self, id: Id, watermark: Moment) fails Refusal {
 // Sets aside each feed that has been silent for its `idle_after`, until it next pushes or declares.
 // Call this regularly, since a silence is timed from the first tick after the feed was last heard.
 pub fn Merger.tick(edit self, now: MonotonicTime) {
+  claim every id, was in old @feeds {
+    @feeds.get(id) is some(feed) and match was.activity {
+      :heard => if (old self).is_paused(id) {
+        feed.activity is :heard
+      } else {
+        feed.activity == :silent_since(now)
+      }
+      :silent_since(start) => if was.idle_after is some(limit) and now - start >= limit {
+        feed.activity is :idle
+      } else {
+        feed.activity == was.activity
+      }
+      :idle => feed.activity is :idle
+    }
+  }
+
   for _, edit feed in @feeds { feed.tick(now, @watermark) }
   advance(edit @watermark, @feeds, @past_newest)
 }
@@ -188,14 +229,23 @@ pub fn Merger.is_paused(self, id: Id) -> Bool {
 // Names the feed that's holding things up, which is the active one with the lowest watermark, or
 // the first of those in the feed order. Returns none if no feed is active.
 pub fn Merger.holdup(self) -> Id? {
-  var slowest: (Moment, Id)? = none
-  for id, feed in @feeds {
-    if not feed.is_active() { continue }
-    if slowest is some(lowest) and (lowest.0, lowest.1) < (feed.watermark, id) { continue }
-    slowest = (feed.watermark, id)
+  claim (result is none) == every _, feed in @feeds { not feed.is_active() }
+  claim if result is some(named) {
+    @feeds.get(named) is some(holder)
+      and holder.is_active()
+      and holder.watermark <= @watermark
+      and every id, feed in @feeds {
+        if feed.is_active() { (holder.watermark, named) <= (feed.watermark, id) }
+      }
   }
 
-  (try slowest).1
+  // The merge never waits for a feed that it has told to wait.
+  claim if result is some(named) { not @is_paused(named) }
+
+  lowest = try lowest_watermark(@feeds)
+  @feeds
+    .filter_map((id, feed) => if feed.is_active() and feed.watermark == lowest { id } else { none })
+    .min()
 }
 
 // Moves the combined watermark as far as the active feeds allow. If there are none, there's nothing

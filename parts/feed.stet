@@ -26,16 +26,16 @@ pub type State = running | paused | idle
 pub data Status { state: State, watermark: Moment, lag: Duration? }
 
 // A silence is timed from the first tick that finds it, so it's never overestimated.
-type Activity = heard | silent_since(MonotonicTime) | idle
+pub type Activity = heard | silent_since(MonotonicTime) | idle
 
 pub type Feed {
   pub readonly watermark: Moment = beginning_of_time,
   newest: Moment = beginning_of_time,
   // This is none if the watermark is only declared.
   learner: Learner?,
-  idle_after: Span?,
+  pub readonly idle_after: Span?,
   max_lead: Span?,
-  activity: Activity = :heard,
+  pub readonly activity: Activity = :heard,
 }
 
 pub fn Feed.new(options: Options) -> Feed {

@@ -23,6 +23,9 @@ pub type Learner {
 pub fn Learner.new(learning: Learning) -> Learner { Learner { learning } }
 
 pub fn Learner.observe(edit self, disorder: Span) {
+  // The lag covers the disorder that was just seen, as far as it's allowed to.
+  claim @lag() >= min(disorder, @learning.at_most)
+
   if @items_in_window >= @learning.window {
     @worst_before = @worst
     @worst = 0s
@@ -34,5 +37,7 @@ pub fn Learner.observe(edit self, disorder: Span) {
 }
 
 pub fn Learner.lag(self) -> Span {
+  claim @learning.at_least <= result <= @learning.at_most
+
   max(@worst, @worst_before).clamp(@learning.at_least, @learning.at_most)
 }
