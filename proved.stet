@@ -23,6 +23,7 @@ pub fn run(steps: [Step]) -> Run {
 
   var state = Run { merger: Merger.new(), accepted: 0, taken: [] }
   for step in steps {
+    // Both laws follow from this, which each step preserves.
     invariant is_sound(state)
 
     take_step(edit state, step) catch _ {}

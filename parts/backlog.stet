@@ -46,7 +46,6 @@ pub fn Backlog.take_before(edit self, limit: Moment) -> Item<Id, T>? {
     identical(@entries(), before)
   }
 
-  proof heap_root_is_minimum(@heap.items(), comes_first)
   first = try @heap.peek()
   if first.item.time >= limit { return none }
   entry = try @heap.pop(comes_first)
