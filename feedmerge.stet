@@ -9,8 +9,11 @@
 pub module
 
 import ./parts/backlog
-import ./parts/feed as feeds { Feed, beginning_of_time }
+import ./parts/feed as feeds { Feed }
 import ./parts/lag
+
+// The earliest Moment, which is where every watermark starts.
+pub const beginning_of_time: Moment = feeds.beginning_of_time
 
 // The latest Moment. No watermark can pass it, so an item with this time could never be released.
 const end_of_time = Moment.epoch() + (1 << 59) * 1us

@@ -1,4 +1,4 @@
-import feedmerge { Item }
+import feedmerge { Item, beginning_of_time }
 import ./helpers { at, drain, merger_of, send }
 
 test "items wait until every feed has passed them" {
@@ -7,6 +7,7 @@ test "items wait until every feed has passed them" {
   send(edit merger, "b", 2)
   merger.declare("a", at(10))
   expect drain(edit merger) == "" and merger.size() == 4
+  expect merger.watermark == beginning_of_time
   merger.declare("b", at(5))
   expect drain(edit merger) == "a1 b2 a3" and merger.size() == 1
   expect merger.watermark == at(5)
