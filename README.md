@@ -1,2 +1,94 @@
 # feedmerge
 A Stet package that merges live, slightly disordered feeds into one stream in time order.
+
+Each feed has a *watermark*, a time before which nothing more is expected from it. The *combined watermark* follows the lowest of the active feeds' watermarks, and never goes backward. Items before it are released, and an item that arrives behind it is handed back as late. The package does no input or output and reads no clock, so it fits into any loop.
+
+Add it with `stet add PATH/TO/THIS/FOLDER local/feedmerge`, and then:
+
+```stet
+import local/feedmerge { Learning, Merger, Options }
+
+fn main() {
+  options = Options {
+    watermark: :learned(Learning { at_least: 2s, at_most: 1m }),
+    idle_after: 30s,
+    max_lead: 5m,
+  }
+
+  // Feeds are named by a Text here, and the values are Ints. Join them all before you push.
+  var merger = Merger<Text, Int>.new()
+  for feed in ["north", "south"] { merger.join(feed, options) }
+
+  arrivals = [("north", 11), ("south", 10), ("north", 10), ("south", 15), ("north", 14), ("south", 3)]
+  for value, (feed, seconds) in arrivals {
+    // A live program would leave a feed unread while merger.is_paused(feed).
+    if merger.push(feed, Moment.from_seconds(seconds), value) is :late(item) {
+      Console.print("late: {item.feed} at {item.time.seconds()}")
+    }
+
+    merger.tick(Clock.monotonic())  // Call this on a timer too, for when nothing arrives.
+    while merger.next() is some(item) { Console.print("{item.feed} at {item.time.seconds()}") }
+  }
+
+  Console.print("waiting for {merger.holdup() else "nobody"}")
+}
+```
+```text
+north at 10
+south at 10
+north at 11
+late: south at 3
+waiting for north
+```
+
+demo/main.stet is a fuller program, whose feeds are paused, fall idle, wake up and leave.
+
+## Calls
+A `Merger<Id, T>` holds values of any type T. A feed's Id can be a Text, an Int or any other ordered key. Items with the same time come out in the order of their feeds' ids, and then in the order they were pushed. Times are Moments, which count microseconds.
+
+| Call | What it does |
+|-|-|
+| `join(id, options)` | Adds a feed. The combined watermark waits until the feed has passed it. |
+| `leave(id)` | Removes a feed that has ended. Its items still come out in their turn. |
+| `push(id, time, value)` | Returns `:accepted`, or `:late(item)` if the time is before the combined watermark. |
+| `declare(id, time)` | Raises a feed's watermark. It works for any feed, so it's also a heartbeat. |
+| `tick(now)` | Sets aside the feeds that have been silent for too long. |
+| `next()` | Takes the next released item, which has a `feed`, a `time` and a `value`. |
+| `is_paused(id)` | Says whether to stop reading a feed for now. Its pushes are still accepted. |
+| `holdup()` | Names the active feed with the lowest watermark. |
+| `status(id)` | Gives a feed's `state` (`:running`, `:paused` or `:idle`), `watermark` and `lag`. |
+| `feed_ids()`, `size()` | List the feeds, and count the items that haven't been taken. |
+| `watermark` | The combined watermark, at first `beginning_of_time`. Once `next` returns none, no earlier item will come out. |
+
+`leave`, `push` and `declare` fail with `:unknown_feed` if the feed hasn't joined, and `join` fails with `:already_joined` if it has.
+
+## A feed's options
+| Option | Meaning |
+|-|-|
+| `watermark: :declared` | Only `declare` moves it. This is the default. |
+| `watermark: :fixed_lag(5s)` | It trails the feed's newest item by that much. |
+| `watermark: :learned(Learning { at_most: 1m })` | It trails by the worst disorder among the feed's recent items, late ones included, kept between `at_least` (0s by default) and `at_most`. A disorder is remembered for one to two times `window` items (1,000 by default). |
+| `idle_after: 30s` | After this much silence the feed is set aside, until it next pushes or declares. Silence is timed from the first `tick` that finds it, and not while the feed is paused. By default a feed is waited for forever. |
+| `max_lead: 5m` | The feed is paused while its watermark is more than this far past the combined one. So at the start it's paused until every active feed has a watermark. By default it's never paused. |
+
+A negative duration, a `window` below 1 or an `at_least` above `at_most` is a bug in the caller, and panics.
+
+## Things to know
+- An item is released when the combined watermark is *after* its time, since until then another item could tie with it.
+- When every feed is idle or has left, all the items are released, and the combined watermark moves just past the newest.
+- **Check timestamps that you don't trust before you push them.** One from the year 3000 is believed. As soon as no other active feed holds the combined watermark back, it can follow, and then everything is late.
+- Nothing limits how many items are held. To keep that low, set `max_lead` and obey `is_paused`.
+- A push or a `next` takes time in proportion to the logarithm of the items held. `tick`, `holdup`, `leave` and a call from the slowest feed also look at every feed. In bench/main.stet, an item takes under 0.1 µs with 8 feeds, 0.4 µs with half a million items held, and 1 µs when 1,000 feeds take strict turns.
+
+## What's proved
+- Whatever calls are made, items come out by time, then by feed, and then in the order they were pushed. Each accepted item has come out once, or is still waiting (proved.stet).
+- An item is handed back, unchanged, exactly when it's behind the combined watermark. `next` returns an item exactly when one that's waiting is before that watermark.
+- The combined watermark never goes backward, and never moves past an active feed's watermark. If no active feed is holding it, then none is active and every item is released.
+- `holdup` names the active feed with the lowest watermark, and that feed is never paused.
+- Only `tick` sets a feed aside, and it does so exactly when the feed's timed silence has reached its timeout. A push or a declaration ends a silence, and none is timed while a feed is paused.
+- A learned lag stays within its limits, and within them it covers the disorder just seen.
+- A call that's refused changes nothing.
+
+The proofs are checked for Int ids and values, and apart from the first, for Text too.
+
+These are only tested, by examples and against a slow model: which watermark a feed's items give it, when a disorder is forgotten, which feeds are paused, where the combined watermark stops when no feed is active, that `join` and `leave` add and remove the right feed with the right options, and what `status`, `size` and `feed_ids` report.
