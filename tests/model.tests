@@ -3,34 +3,36 @@
 import feedmerge { Item, Learning, Merger, Options, Policy, State }
 import random
 
-// Small ranges make ties, and hits on a limit, common.
-type Id = Int where 0 <= it <= 2
-type Few = Int where 0 <= it <= 4
-type Time = Int where 0 <= it <= 1_000_000
-type Kind = declared | fixed(Few) | learned(Few, Few, Few)
-data Setup { kind: Kind, idle_after: Few?, max_lead: Few? }
-type Step = join(Id, Setup) | leave(Id) | push(Id, Time) | declare(Id, Time) | tick(Few) | next
+// The ends of the range of Moments, and the longest Duration. The model's own sums aren't clamped.
+const earliest = -(1 << 59)
+const latest = 1 << 59
+const longest = 1 << 60
 
-// A watermark before the first is known.
-const unknown = -(1 << 59)
+// With only three feeds, steps often name the same one.
+type Id = Int where 0 <= it <= 2
+type Time = Int where earliest <= it <= latest
+type Span = Int where 0 <= it <= longest
+type Window = Int where it >= 1
+type Kind = declared | fixed(Span) | learned(Span, Span, Window)
+data Setup { kind: Kind, idle_after: Span?, max_lead: Span? }
+type Step = join(Id, Setup) | leave(Id) | push(Id, Time) | declare(Id, Time) | tick(Span) | next
 
 data ModelFeed {
   id: Int,
   setup: Setup,
   times: List<Int> = [],
-  promises: List<Int> = [unknown],
+  promises: List<Int> = [earliest],
   // The ticks since it was last heard, apart from those at which it was paused.
   silent_ticks: List<Int> = [],
 }
 
-fn ModelFeed.watermark(self) -> Int { @promises.max() else unknown }
+fn ModelFeed.watermark(self) -> Int { @promises.max() else earliest }
 
 fn ModelFeed.lag(self) -> Int? {
   match @setup.kind {
     :declared => none
     :fixed(lag) => lag
-    :learned(least, extra, size) => {
-      window = size + 1
+    :learned(least, extra, window) => {
       var worst = 0
       for i, time in @times {
         if i / window >= (@times.size - 1) / window - 1 {
@@ -54,7 +56,11 @@ fn ModelFeed.state(self, combined: Int) -> State {
   if @setup.max_lead is some(lead) and @watermark() > combined + lead { :paused } else { :running }
 }
 
-data Model { feeds: List<ModelFeed> = [], held: List<Item<Int, Int>> = [], combined: Int = unknown }
+data Model {
+  feeds: List<ModelFeed> = [],
+  held: List<Item<Int, Int>> = [],
+  combined: Int = earliest,
+}
 
 fn Model.slowest(self) -> (Int, Int)? {
   @feeds.filter(feed => not feed.is_idle()).map(feed => (feed.watermark(), feed.id)).min()
@@ -74,8 +80,8 @@ fn options_of(setup: Setup) -> Options {
   watermark: Policy = match setup.kind {
     :declared => :declared
     :fixed(lag) => :fixed_lag(lag * 1us)
-    :learned(least, extra, size) =>
-      :learned(Learning { at_least: least * 1us, at_most: (least + extra) * 1us, window: size + 1 })
+    :learned(least, extra, window) =>
+      :learned(Learning { at_least: least * 1us, at_most: (least + extra) * 1us, window })
   }
 
   var options = Options { watermark }
@@ -112,6 +118,11 @@ fn Both.push(edit self, id: Int, time: Int) {
     return
   }
 
+  if time == latest {
+    expect @merger.push(id, item.time, item.value) fails :time_out_of_range
+    return
+  }
+
   feed.silent_ticks.clear()
   feed.times.push(time)
   if feed.lag() is some(lag) { feed.promises.push((feed.times.max() else time) - lag) }
@@ -135,7 +146,7 @@ fn Both.declare(edit self, id: Int, time: Int) {
 }
 
 fn Both.tick(edit self, elapsed: Int) {
-  @now += elapsed
+  @now = min(@now + elapsed, longest)
   @merger.tick(MonotonicTime.distant_past() + @now * 1us)
   for edit feed in @model.feeds {
     if feed.state(@model.combined) is not :paused { feed.silent_ticks.push(@now) }
@@ -180,20 +191,56 @@ test "any steps give what the model does" (steps: List<Step>) {
   for step in steps { both.run(step) }
 }
 
+// Returns one of the landmarks, or a number that's close to it and in range.
+fn near(edit rng: random.Rng, landmarks: [Int], low: Int, high: Int) -> Int {
+  (landmarks[rng.below(landmarks.size)] + rng.below(5) - 2).clamp(low, high)
+}
+
+fn random_setup(edit rng: random.Rng, spans: [Int]) -> Setup {
+  [lag, extra, timeout, lead] = List.filled_by(4, _ => near(edit rng, spans, 0, longest)) else never
+  window = if rng.below(10) == 0 { Int.max_value() } else { 1 + rng.below(5) }
+  Setup {
+    kind: [Kind.declared, :fixed(lag), :learned(lag, extra, window)][rng.below(3)],
+    idle_after: if rng.below(4) == 0 { none } else { timeout },
+    max_lead: if rng.below(4) == 0 { none } else { lead },
+  }
+}
+
+// Takes one step. A feed that joins gets a lag, a timeout and a lead that are close to the `spans`.
+fn Both.run_random(edit self, edit rng: random.Rng, time: Int, elapsed: Int, spans: [Int]) {
+  id = rng.below(3)
+  @run(match rng.below(40) {
+    0 => :leave(id)
+    1..=4 => :join(id, random_setup(edit rng, spans))
+    5..=9 => :declare(id, time)
+    10..=16 => :tick(elapsed)
+    17..=26 => :next
+    else => :push(id, time)
+  })
+}
+
 // Generated lists are short, and their times are scattered. Here they creep forward as a live
 // feed's do, for long enough that lags are forgotten, and feeds pause, fall idle and come back.
-test "long runs give what the model does" (seed: u64, setups: (Setup, Setup, Setup)) {
+// Small numbers make ties, and hits on a limit, common.
+test "long runs give what the model does" (seed: u64) {
+  start = each(earliest, -50, latest - 100)
   var both = Both { merger: Merger.new() }, rng = random.new(seed)
   for round in 0..300 {
-    id = rng.below(3)
-    time = round / 3 + rng.below(8)
-    both.run(match rng.below(40) {
-      0 => :leave(id)
-      1..=4 => :join(id, [setups.0, setups.1, setups.2][rng.below(3)])
-      5..=9 => :declare(id, time)
-      10..=16 => :tick(rng.below(3))
-      17..=26 => :next
-      else => :push(id, time)
-    })
+    time = min(start + round / 3 + rng.below(8), latest)
+    elapsed = rng.below(3)
+    both.run_random(edit rng, time, elapsed, [2])
+  }
+}
+
+// Times move from the start of their range to its middle and then to its end, with stragglers from
+// before. Spans are about as long as those jumps, so they're often hit exactly, or missed by one.
+test "runs across the whole range of times give what the model does" (seed: u64) {
+  spans = [0, longest / 2, longest]
+  var both = Both { merger: Merger.new() }, rng = random.new(seed)
+  for id in 0..3 { both.run(:join(id, random_setup(edit rng, spans))) }
+  for round in 0..90 {
+    time = near(edit rng, [earliest, 0, latest][..=round / 30], earliest, latest)
+    elapsed = near(edit rng, if rng.below(8) == 0 { spans } else { [0] }, 0, longest)
+    both.run_random(edit rng, time, elapsed, spans)
   }
 }
