@@ -8,17 +8,24 @@ const earliest = -(1 << 59)
 const latest = 1 << 59
 const longest = 1 << 60
 
-// With only three feeds, steps often name the same one.
-type Id = Int where 0 <= it <= 2
+// A step names a feed by its place in a list of ids. With only three, they often name the same one.
+type Place = Int where 0 <= it <= 2
 type Time = Int where earliest <= it <= latest
 type Span = Int where 0 <= it <= longest
 type Window = Int where it >= 1
 type Kind = declared | fixed(Span) | learned(Span, Span, Window)
 data Setup { kind: Kind, idle_after: Span?, max_lead: Span? }
-type Step = join(Id, Setup) | leave(Id) | push(Id, Time) | declare(Id, Time) | tick(Span) | next
 
-data ModelFeed {
-  id: Int,
+type Step =
+  | join(Place, Setup)
+  | leave(Place)
+  | push(Place, Time)
+  | declare(Place, Time)
+  | tick(Span)
+  | next
+
+data ModelFeed<Id: Key + Ordered + Copy + Owned> {
+  id: Id,
   setup: Setup,
   times: List<Int> = [],
   promises: List<Int> = [earliest],
@@ -56,13 +63,13 @@ fn ModelFeed.state(self, combined: Int) -> State {
   if @setup.max_lead is some(lead) and @watermark() > combined + lead { :paused } else { :running }
 }
 
-data Model {
-  feeds: List<ModelFeed> = [],
-  held: List<Item<Int, Int>> = [],
+data Model<Id: Key + Ordered + Copy + Owned> {
+  feeds: List<ModelFeed<Id>> = [],
+  held: List<Item<Id, Int>> = [],
   combined: Int = earliest,
 }
 
-fn Model.slowest(self) -> (Int, Int)? {
+fn Model.slowest(self) -> (Int, Id)? {
   @feeds.filter(feed => not feed.is_idle()).map(feed => (feed.watermark(), feed.id)).min()
 }
 
@@ -90,9 +97,15 @@ fn options_of(setup: Setup) -> Options {
   options
 }
 
-data Both { merger: Merger<Int, Int>, model: Model = Model {}, now: Int = 0, pushes: Int = 0 }
+data Both<Id: Key + Ordered + Copy + Owned> {
+  ids: List<Id>,
+  merger: Merger<Id, Int>,
+  model: Model<Id> = Model {},
+  now: Int = 0,
+  pushes: Int = 0,
+}
 
-fn Both.join(edit self, id: Int, setup: Setup) {
+fn Both.join(edit self, id: Id, setup: Setup) {
   if @model.feeds.any(feed => feed.id == id) {
     expect @merger.join(id, options_of(setup)) fails :already_joined
   } else {
@@ -101,7 +114,7 @@ fn Both.join(edit self, id: Int, setup: Setup) {
   }
 }
 
-fn Both.leave(edit self, id: Int) {
+fn Both.leave(edit self, id: Id) {
   if @model.feeds.find_where(feed => feed.id == id) is some(index) {
     @merger.leave(id)
     _ = @model.feeds.remove(index)
@@ -110,9 +123,9 @@ fn Both.leave(edit self, id: Int) {
   }
 }
 
-fn Both.push(edit self, id: Int, time: Int) {
+fn Both.push(edit self, id: Id, time: Int) {
   @pushes += 1
-  item = Item<Int, Int> { feed: id, time: moment(time), value: @pushes }
+  item = Item<Id, Int> { feed: id, time: moment(time), value: @pushes }
   edit feed = @model.feeds.first_where(each => each.id == id) else {
     expect @merger.push(id, item.time, item.value) fails :unknown_feed
     return
@@ -134,7 +147,7 @@ fn Both.push(edit self, id: Int, time: Int) {
   }
 }
 
-fn Both.declare(edit self, id: Int, time: Int) {
+fn Both.declare(edit self, id: Id, time: Int) {
   edit feed = @model.feeds.first_where(each => each.id == id) else {
     expect @merger.declare(id, moment(time)) fails :unknown_feed
     return
@@ -164,10 +177,10 @@ fn Both.next(edit self) {
 
 fn Both.run(edit self, step: Step) {
   match step {
-    :join(id, setup) => @join(id, setup)
-    :leave(id) => @leave(id)
-    :push(id, time) => @push(id, time)
-    :declare(id, time) => @declare(id, time)
+    :join(place, setup) => @join(@ids[place], setup)
+    :leave(place) => @leave(@ids[place])
+    :push(place, time) => @push(@ids[place], time)
+    :declare(place, time) => @declare(@ids[place], time)
     :tick(elapsed) => @tick(elapsed)
     :next => @next()
   }
@@ -187,7 +200,7 @@ fn Both.run(edit self, step: Step) {
 }
 
 test "any steps give what the model does" (steps: List<Step>) {
-  var both = Both { merger: Merger.new() }
+  var both = Both<Int> { ids: [0, 1, 2], merger: Merger.new() }
   for step in steps { both.run(step) }
 }
 
@@ -208,23 +221,22 @@ fn random_setup(edit rng: random.Rng, spans: [Int]) -> Setup {
 
 // Takes one step. A feed that joins gets a lag, a timeout and a lead that are close to the `spans`.
 fn Both.run_random(edit self, edit rng: random.Rng, time: Int, elapsed: Int, spans: [Int]) {
-  id = rng.below(3)
+  place = rng.below(3)
   @run(match rng.below(40) {
-    0 => :leave(id)
-    1..=4 => :join(id, random_setup(edit rng, spans))
-    5..=9 => :declare(id, time)
+    0 => :leave(place)
+    1..=4 => :join(place, random_setup(edit rng, spans))
+    5..=9 => :declare(place, time)
     10..=16 => :tick(elapsed)
     17..=26 => :next
-    else => :push(id, time)
+    else => :push(place, time)
   })
 }
 
 // Generated lists are short, and their times are scattered. Here they creep forward as a live
 // feed's do, for long enough that lags are forgotten, and feeds pause, fall idle and come back.
 // Small numbers make ties, and hits on a limit, common.
-test "long runs give what the model does" (seed: u64) {
-  start = each(earliest, -50, latest - 100)
-  var both = Both { merger: Merger.new() }, rng = random.new(seed)
+fn long_run<Id: Key + Ordered + Copy + Owned>(ids: [Id], start: Int, seed: u64) {
+  var both = Both<Id> { ids: copy ids, merger: Merger.new() }, rng = random.new(seed)
   for round in 0..300 {
     time = min(start + round / 3 + rng.below(8), latest)
     elapsed = rng.below(3)
@@ -232,12 +244,29 @@ test "long runs give what the model does" (seed: u64) {
   }
 }
 
+test "long runs give what the model does" (seed: u64) {
+  long_run([0, 1, 2], each(earliest, -50, latest - 100), seed)
+}
+
+test "long runs with any Int ids give what the model does" (seed: u64, ids: [Int; 3]) {
+  long_run(ids, 0, seed)
+}
+
+test "long runs with any Text ids give what the model does" (seed: u64, ids: [Text; 3]) {
+  long_run(ids, 0, seed)
+}
+
+test "long runs with compound ids give what the model does" (seed: u64) {
+  ids: List<(Text, Int)> = [("é", 0), ("", 7), ("é", -1)]
+  long_run(ids, 0, seed)
+}
+
 // Times move from the start of their range to its middle and then to its end, with stragglers from
 // before. Spans are about as long as those jumps, so they're often hit exactly, or missed by one.
 test "runs across the whole range of times give what the model does" (seed: u64) {
   spans = [0, longest / 2, longest]
-  var both = Both { merger: Merger.new() }, rng = random.new(seed)
-  for id in 0..3 { both.run(:join(id, random_setup(edit rng, spans))) }
+  var both = Both<Int> { ids: [0, 1, 2], merger: Merger.new() }, rng = random.new(seed)
+  for place in 0..3 { both.run(:join(place, random_setup(edit rng, spans))) }
   for round in 0..90 {
     time = near(edit rng, [earliest, 0, latest][..=round / 30], earliest, latest)
     elapsed = near(edit rng, if rng.below(8) == 0 { spans } else { [0] }, 0, longest)
