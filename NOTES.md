@@ -5,6 +5,7 @@
 - **What happens when no feed is active?** "All active feeds have passed them" is then true of every item, so all are released, and the combined watermark moves just past the newest. Otherwise a quiet night would strand the last items. The price is that older items that come after the silence are late.
 - **Does a feed that joins or wakes behind the others hold them up?** Yes. It's active, so the combined watermark stays where it is until the feed catches up.
 - **Should a timestamp far in the future be believed?** It is, since the spec gives no limit and feeds may be replayed at any speed. If the other feeds then fall silent or leave, the combined watermark follows it and all later items are late. README.md tells callers to check timestamps that they don't trust.
+- **What if the clock given to `tick` goes backward?** The earlier reading is taken to be stale, as when a task reads the clock and then waits for its turn, and that tick is ignored. Otherwise a silence could be timed from before the feed was last heard, against rule 5. The price is that after one reading far in the future, no feed is set aside until the clock gets there.
 
 ## Rules that must always hold
 1. Items come out in time order. Ties follow the fixed feed order, and then the order in which they were pushed.

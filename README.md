@@ -52,7 +52,7 @@ A `Merger<Id, T>` holds values of any type T. A feed's Id can be a Text, an Int 
 | `leave(id)` | Removes a feed that has ended. Its items still come out in their turn. |
 | `push(id, time, value)` | Returns `:accepted`, or `:late(item)` if the time is before the combined watermark. |
 | `declare(id, time)` | Raises a feed's watermark. It works for any feed, so it's also a heartbeat. |
-| `tick(now)` | Sets aside the feeds that have been silent for too long. |
+| `tick(now)` | Sets aside the feeds that have been silent for too long. It's ignored if an earlier tick had a later time. |
 | `next()` | Takes the next released item, which has a `feed`, a `time` and a `value`. |
 | `is_paused(id)` | Says whether to stop reading a feed for now. Its pushes are still accepted. |
 | `holdup()` | Names the active feed with the lowest watermark. |

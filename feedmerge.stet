@@ -58,6 +58,8 @@ pub type Merger<Id: Key + Ordered + Copy + Owned, T: Owned> {
   pub readonly watermark: Moment,
   // The earliest watermark that would release every item that has been accepted.
   past_newest: Moment,
+  // The latest reading of the clock that `tick` has been given.
+  latest_tick: MonotonicTime,
 }
   claim every entry in @waiting() { entry.item.time < @past_newest }
 
@@ -85,6 +87,8 @@ pub type Merger<Id: Key + Ordered + Copy + Owned, T: Owned> {
     }
   }
 
+  claim every pub method except [tick] { @latest_tick == old @latest_tick }
+
   // A call that's refused changes nothing.
   claim every pub method {
     if fails { identical(self, old self) }
@@ -103,6 +107,7 @@ pub fn Merger.new() -> Merger<Id, T> {
     backlog: backlog.Backlog.new(),
     watermark: beginning_of_time,
     past_newest: beginning_of_time,
+    latest_tick: MonotonicTime.distant_past(),
   }
 }
 
@@ -173,22 +178,32 @@ pub fn Merger.declare(edit self, id: Id, watermark: Moment) fails Refusal {
 
 // Sets aside each feed that has been silent for its `idle_after`, until it next pushes or declares.
 // Call this regularly, since a silence is timed from the first tick after the feed was last heard.
+// A tick whose time is before an earlier tick's is ignored.
 pub fn Merger.tick(edit self, now: MonotonicTime) {
-  claim every id, was in old @feeds {
-    @feeds.get(id) is some(feed) and match was.activity {
-      :heard => if (old self).is_paused(id) {
-        feed.activity is :heard
-      } else {
-        feed.activity == :silent_since(now)
+  claim @latest_tick == max(old @latest_tick, now)
+  claim if now < old @latest_tick {
+    identical(self, old self)
+  } else {
+    every id, was in old @feeds {
+      @feeds.get(id) is some(feed) and match was.activity {
+        :heard => if (old self).is_paused(id) {
+          feed.activity is :heard
+        } else {
+          feed.activity == :silent_since(now)
+        }
+        :silent_since(start) => if was.idle_after is some(limit) and now - start >= limit {
+          feed.activity is :idle
+        } else {
+          feed.activity == was.activity
+        }
+        :idle => feed.activity is :idle
       }
-      :silent_since(start) => if was.idle_after is some(limit) and now - start >= limit {
-        feed.activity is :idle
-      } else {
-        feed.activity == was.activity
-      }
-      :idle => feed.activity is :idle
     }
   }
+
+  // To time a silence from a stale reading would count time during which the feed was still heard.
+  if now < @latest_tick { return }
+  @latest_tick = now
 
   for _, edit feed in @feeds { feed.tick(now, @watermark) }
   advance(edit @watermark, @feeds, @past_newest)

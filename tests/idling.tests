@@ -74,3 +74,21 @@ test "a clock that goes backward sets nobody aside" {
   for seconds in [100, 0, 50] { merger.tick(clock(seconds)) }
   expect merger.holdup() == "a"
 }
+
+test "a stale reading of the clock doesn't backdate a silence" {
+  var merger = merger_of(["a"], options)
+  merger.tick(clock(100))
+  send(edit merger, "a", 1)
+  for seconds in [0, 50, 101, 110] { merger.tick(clock(seconds)) }
+  expect merger.holdup() == "a"
+  merger.tick(clock(111))
+  expect merger.holdup() is none
+}
+
+test "a second tick at the same time still counts" {
+  var merger = merger_of(["a"], options)
+  merger.tick(clock(100))
+  send(edit merger, "a", 1)
+  for seconds in [100, 110] { merger.tick(clock(seconds)) }
+  expect merger.holdup() is none
+}

@@ -16,12 +16,13 @@ type Window = Int where it >= 1
 type Kind = declared | fixed(Span) | learned(Span, Span, Window)
 data Setup { kind: Kind, idle_after: Span?, max_lead: Span? }
 
+// A tick moves the clock by some amount, which may be negative.
 type Step =
   | join(Place, Setup)
   | leave(Place)
   | push(Place, Time)
   | declare(Place, Time)
-  | tick(Span)
+  | tick(Int)
   | next
 
 data ModelFeed<Id: Key + Ordered + Copy + Owned> {
@@ -67,6 +68,7 @@ data Model<Id: Key + Ordered + Copy + Owned> {
   feeds: List<ModelFeed<Id>> = [],
   held: List<Item<Id, Int>> = [],
   combined: Int = earliest,
+  ticks: List<Int> = [],
 }
 
 fn Model.slowest(self) -> (Int, Id)? {
@@ -159,8 +161,10 @@ fn Both.declare(edit self, id: Id, time: Int) {
 }
 
 fn Both.tick(edit self, elapsed: Int) {
-  @now = min(@now + elapsed, longest)
+  @now = @now.saturating_add(elapsed).clamp(0, longest)
   @merger.tick(MonotonicTime.distant_past() + @now * 1us)
+  if @model.ticks.any(earlier => earlier > @now) { return }
+  @model.ticks.push(@now)
   for edit feed in @model.feeds {
     if feed.state(@model.combined) is not :paused { feed.silent_ticks.push(@now) }
   }
@@ -239,7 +243,7 @@ fn long_run<Id: Key + Ordered + Copy + Owned>(ids: [Id], start: Int, seed: u64) 
   var both = Both<Id> { ids: copy ids, merger: Merger.new() }, rng = random.new(seed)
   for round in 0..300 {
     time = min(start + round / 3 + rng.below(8), latest)
-    elapsed = rng.below(3)
+    elapsed = if rng.below(8) == 0 { -rng.below(5) } else { rng.below(3) }
     both.run_random(edit rng, time, elapsed, [2])
   }
 }
@@ -269,7 +273,7 @@ test "runs across the whole range of times give what the model does" (seed: u64)
   for place in 0..3 { both.run(:join(place, random_setup(edit rng, spans))) }
   for round in 0..90 {
     time = near(edit rng, [earliest, 0, latest][..=round / 30], earliest, latest)
-    elapsed = near(edit rng, if rng.below(8) == 0 { spans } else { [0] }, 0, longest)
+    elapsed = near(edit rng, if rng.below(8) == 0 { spans } else { [0] }, -1, longest)
     both.run_random(edit rng, time, elapsed, spans)
   }
 }
