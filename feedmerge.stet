@@ -89,6 +89,13 @@ pub type Merger<Id: Key + Ordered + Copy + Owned, T: Owned> {
 
   claim every pub method except [tick] { @latest_tick == old @latest_tick }
 
+  // Only `join` and `leave` change which feeds there are, and a feed keeps its options.
+  claim every pub method except [join, leave] {
+    (every id, _ in @feeds { (old @feeds).has(id) }) and every id, was in old @feeds {
+      @feeds.get(id) is some(feed) and feed.options == was.options
+    }
+  }
+
   // A call that's refused changes nothing.
   claim every pub method {
     if fails { identical(self, old self) }
@@ -101,6 +108,7 @@ pub type Merger<Id: Key + Ordered + Copy + Owned, T: Owned> {
 
 pub fn Merger.new() -> Merger<Id, T> {
   claim result.waiting().size == 0 and result.accepted_count() == 0
+  claim result.feeds.size == 0 and result.watermark == beginning_of_time
 
   Merger {
     feeds: Map(),
@@ -114,12 +122,25 @@ pub fn Merger.new() -> Merger<Id, T> {
 // Adds a feed. The combined watermark stays where it is until this feed has passed it, so join all
 // the feeds that you know of before you push anything.
 pub fn Merger.join(edit self, id: Id, options: Options = Options {}) fails Refusal {
+  claim fails == (old @feeds).has(id)
+  claim if succeeds {
+    @feeds.get(id) is some(feed)
+      and feed.options == options
+      and feed.watermark == beginning_of_time
+      and feed.activity is :heard
+  }
+
+  claim are_same_except(id, @feeds, old @feeds) and @watermark == old @watermark
+
   if @feeds.has(id) { fail :already_joined }
   @feeds[id] = Feed.new(options)
 }
 
 // Removes a feed that has ended. Its items still come out in their turn, and its id may join again.
 pub fn Merger.leave(edit self, id: Id) fails Refusal {
+  claim fails == not (old @feeds).has(id)
+  claim not @feeds.has(id) and are_same_except(id, @feeds, old @feeds)
+
   if @feeds.swap_remove(id) is none { fail :unknown_feed }
   advance(edit @watermark, @feeds, @past_newest)
 }
@@ -191,7 +212,7 @@ pub fn Merger.tick(edit self, now: MonotonicTime) {
         } else {
           feed.activity == :silent_since(now)
         }
-        :silent_since(start) => if was.idle_after is some(limit) and now - start >= limit {
+        :silent_since(start) => if was.options.idle_after is some(limit) and now - start >= limit {
           feed.activity is :idle
         } else {
           feed.activity == was.activity
@@ -299,3 +320,8 @@ pub type Entry<Id: Ordered + Owned, T: Owned> = backlog.Entry<Id, T>
 pub spec fn Merger.waiting(self) -> [Entry<Id, T>] { @backlog.entries() }
 
 pub spec fn Merger.accepted_count(self) -> Int { @backlog.arrivals }
+
+// Whether every feed but one is just as it was, and no other has come or gone.
+spec fn are_same_except<Id: Key>(id: Id, now: Map<Id, Feed>, before: Map<Id, Feed>) -> Bool {
+  every other: Id { other == id or identical(now.get(other), before.get(other)) }
+}

@@ -29,14 +29,24 @@ pub data Status { state: State, watermark: Moment, lag: Duration? }
 pub type Activity = heard | silent_since(MonotonicTime) | idle
 
 pub type Feed {
+  // The options exactly as the caller gave them, for claims to be stated in. This takes no memory.
+  pub readonly options: ProofOnly<Options>,
   pub readonly watermark: Moment = beginning_of_time,
   newest: Moment = beginning_of_time,
   // This is none if the watermark is only declared.
   learner: Learner?,
-  pub readonly idle_after: Span?,
+  idle_after: Span?,
   max_lead: Span?,
   pub readonly activity: Activity = :heard,
 }
+  claim @idle_after == @options.idle_after and @max_lead == @options.max_lead
+  claim match @options.watermark {
+    :declared => @learner is none
+    :fixed_lag(lag) => @learner is some(learner)
+      and learner.learning.at_least == lag
+      and learner.learning.at_most == lag
+    :learned(learning) => @learner is some(learner) and learner.learning == learning
+  }
 
 pub fn Feed.new(options: Options) -> Feed {
   learner: Learner? = match options.watermark {
@@ -45,10 +55,19 @@ pub fn Feed.new(options: Options) -> Feed {
     :learned(learning) => Learner.new(learning)
   }
 
-  Feed { learner, idle_after: options.idle_after, max_lead: options.max_lead }
+  Feed {
+    options: proof_only(options),
+    learner,
+    idle_after: options.idle_after,
+    max_lead: options.max_lead,
+  }
 }
 
-pub fn Feed.is_active(self) -> Bool { @activity is not :idle }
+pub fn Feed.is_active(self) -> Bool {
+  claim result == (@activity is :heard | :silent_since(_))
+
+  @activity is not :idle
+}
 
 // Whether the feed is active and past the combined watermark, so that it holds nothing back.
 pub fn Feed.is_ahead_of(self, combined: Moment) -> Bool { @is_active() and @watermark > combined }
