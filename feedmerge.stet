@@ -96,6 +96,29 @@ pub type Merger<Id: Key + Ordered + Copy + Owned, T: Owned> {
     }
   }
 
+  // A feed's own watermark never goes backward either.
+  claim every pub method {
+    every id, was in old @feeds {
+      if @feeds.get(id) is some(feed) { feed.watermark >= was.watermark }
+    }
+  }
+
+  // Only `push` changes what's known of a feed's items.
+  claim every pub method except [push] {
+    every id, was in old @feeds {
+      if @feeds.get(id) is some(feed) {
+        feed.newest == was.newest and identical(feed.learner, was.learner)
+      }
+    }
+  }
+
+  // Only `push` and `declare` move a feed's watermark.
+  claim every pub method except [push, declare] {
+    every id, was in old @feeds {
+      if @feeds.get(id) is some(feed) { feed.watermark == was.watermark }
+    }
+  }
+
   // A call that's refused changes nothing.
   claim every pub method {
     if fails { identical(self, old self) }
@@ -127,6 +150,7 @@ pub fn Merger.join(edit self, id: Id, options: Options = Options {}) fails Refus
     @feeds.get(id) is some(feed)
       and feed.options == options
       and feed.watermark == beginning_of_time
+      and feed.newest == beginning_of_time
       and feed.activity is :heard
   }
 
@@ -162,6 +186,21 @@ pub fn Merger.push(edit self, id: Id, time: Moment, take value: T) -> Outcome<Id
     identical(@waiting(), (old self).waiting()) and @accepted_count() == arrival
   }
 
+  // The sender's watermark rises to its newest item less its lag, and no further.
+  claim if succeeds and (old @feeds).get(id) is some(was) {
+    @feeds.get(id) is some(sender)
+      and sender.newest == max(was.newest, time)
+      and match was.options.watermark {
+        :declared => sender.watermark == was.watermark
+        :fixed_lag(fixed) => sender.watermark == max(was.watermark, sender.newest - fixed)
+        :learned(learning) => sender.learner is some(learner)
+          and learner.learning == learning
+          and sender.watermark == max(was.watermark, sender.newest - learner.lag())
+      }
+  }
+
+  claim are_same_except(id, @feeds, old @feeds)
+
   edit feed = @feeds.get(id) else fail :unknown_feed
   if time == end_of_time { fail :time_out_of_range }
   was_ahead = feed.is_ahead_of(@watermark)
@@ -190,6 +229,8 @@ pub fn Merger.declare(edit self, id: Id, watermark: Moment) fails Refusal {
       and sender.activity is :heard
       and sender.watermark == max(was.watermark, watermark)
   }
+
+  claim are_same_except(id, @feeds, old @feeds)
 
   edit feed = @feeds.get(id) else fail :unknown_feed
   was_ahead = feed.is_ahead_of(@watermark)
@@ -246,6 +287,7 @@ pub fn Merger.next(edit self) -> Item<Id, T>? {
   }
 
   claim @watermark == old @watermark and @accepted_count() == (old self).accepted_count()
+  claim identical(@feeds, old @feeds)
 
   @backlog.take_before(@watermark)
 }

@@ -32,9 +32,9 @@ pub type Feed {
   // The options exactly as the caller gave them, for claims to be stated in. This takes no memory.
   pub readonly options: ProofOnly<Options>,
   pub readonly watermark: Moment = beginning_of_time,
-  newest: Moment = beginning_of_time,
+  pub readonly newest: Moment = beginning_of_time,
   // This is none if the watermark is only declared.
-  learner: Learner?,
+  pub readonly learner: Learner?,
   idle_after: Span?,
   max_lead: Span?,
   pub readonly activity: Activity = :heard,
