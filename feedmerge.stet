@@ -18,6 +18,8 @@ pub const beginning_of_time: Moment = feeds.beginning_of_time
 // The latest Moment. No watermark can pass it, so an item with this time could never be released.
 const end_of_time = Moment.epoch() + (1 << 59) * 1us
 
+claim every time: Moment { beginning_of_time <= time <= end_of_time }
+
 // How one feed is treated.
 pub type Options = feeds.Options
 pub type Policy = feeds.Policy
@@ -62,6 +64,8 @@ pub type Merger<Id: Key + Ordered + Copy + Owned, T: Owned> {
   latest_tick: MonotonicTime,
 }
   claim every entry in @waiting() { entry.item.time < @past_newest }
+  claim @past_newest <= @watermark
+    or any entry in @waiting() { entry.item.time + 1us == @past_newest }
 
   // The combined watermark never goes backward, and never moves past an active feed.
   claim every pub method {
@@ -69,6 +73,13 @@ pub type Merger<Id: Key + Ordered + Copy + Owned, T: Owned> {
       or @watermark > old @watermark and every _, feed in @feeds {
         if feed.is_active() { feed.watermark >= @watermark }
       }
+  }
+
+  // With no feed active, it moves no further than just past an item that's waiting.
+  claim every pub method {
+    if @watermark > old @watermark and every _, feed in @feeds { not feed.is_active() } {
+      any entry in @waiting() { entry.item.time + 1us == @watermark }
+    }
   }
 
   // Nor does it lag. Either an active feed is holding it, or everything has been released.
@@ -132,6 +143,7 @@ pub type Merger<Id: Key + Ordered + Copy + Owned, T: Owned> {
 pub fn Merger.new() -> Merger<Id, T> {
   claim result.waiting().size == 0 and result.accepted_count() == 0
   claim result.feeds.size == 0 and result.watermark == beginning_of_time
+  claim result.latest_tick == MonotonicTime.distant_past()
 
   Merger {
     feeds: Map(),

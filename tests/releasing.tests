@@ -116,3 +116,14 @@ test "every time that's accepted can be released, at both ends of the range" {
   merger.leave("a")
   expect drain(edit merger) == "first latest"
 }
+
+test "with no feed left, the combined watermark stops at what has been sent" {
+  var merger = merger_of(["a", "b"])
+  merger.declare("a", at(100))
+  for id in ["a", "b"] { merger.leave(id) }
+  expect merger.watermark == beginning_of_time
+  merger.join("a")
+  send(edit merger, "a", 1)
+  merger.leave("a")
+  expect merger.watermark == at(1) + 1us
+}
