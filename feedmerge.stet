@@ -88,7 +88,7 @@ pub type Merger<Id: Key + Ordered + Copy + Owned, T: Owned> {
 
   // No silence is being timed for a paused feed, so it has its whole timeout when it resumes.
   claim every _, feed in @feeds {
-    if feed.is_paused(@watermark) { feed.activity is :heard }
+    if is_past_its_lead(feed, @watermark) { feed.activity is :heard }
   }
 
   // Only `tick` sets a feed aside, or starts to time its silence.
@@ -260,7 +260,7 @@ pub fn Merger.tick(edit self, now: MonotonicTime) {
   } else {
     every id, was in old @feeds {
       @feeds.get(id) is some(feed) and match was.activity {
-        :heard => if (old self).is_paused(id) {
+        :heard => if is_past_its_lead(was, old @watermark) {
           feed.activity is :heard
         } else {
           feed.activity == :silent_since(now)
@@ -305,17 +305,41 @@ pub fn Merger.next(edit self) -> Item<Id, T>? {
 }
 
 // How many items have been accepted and not yet taken by `next`.
-pub fn Merger.size(self) -> Size { @backlog.size() }
+pub fn Merger.size(self) -> Size {
+  claim result == @waiting().size
+
+  @backlog.size()
+}
 
 // Returns the feeds that have joined and not left, in the feed order.
-pub fn Merger.feed_ids(self) -> List<Id> { @feeds.keys().sorted() }
+pub fn Merger.feed_ids(self) -> List<Id> {
+  claim result.is_sorted() and is_permutation(result, @feeds.keys())
+
+  @feeds.keys().sorted()
+}
 
 // Returns none if the feed hasn't joined, or has left.
-pub fn Merger.status(self, id: Id) -> Status? { (try @feeds.get(id)).status(@watermark) }
+pub fn Merger.status(self, id: Id) -> Status? {
+  claim (result is none) == not @feeds.has(id)
+  claim if result is some(status) and @feeds.get(id) is some(feed) {
+    (status.state is :paused) == is_past_its_lead(feed, @watermark)
+      and (status.state is :idle) == (feed.activity is :idle)
+      and status.watermark == feed.watermark
+      and match feed.options.watermark {
+        :declared => status.lag is none
+        :fixed_lag(fixed) => status.lag == fixed
+        :learned(_) => feed.learner is some(learner) and status.lag == learner.lag()
+      }
+  }
+
+  (try @feeds.get(id)).status(@watermark)
+}
 
 // Whether you should stop reading a feed for now, because it's more than its `max_lead` ahead.
 // Items that were already on their way can still be pushed.
 pub fn Merger.is_paused(self, id: Id) -> Bool {
+  claim result == (@feeds.get(id) is some(asked) and is_past_its_lead(asked, @watermark))
+
   @feeds.get(id) is some(feed) and feed.is_paused(@watermark)
 }
 
@@ -374,6 +398,13 @@ pub type Entry<Id: Ordered + Owned, T: Owned> = backlog.Entry<Id, T>
 pub spec fn Merger.waiting(self) -> [Entry<Id, T>] { @backlog.entries() }
 
 pub spec fn Merger.accepted_count(self) -> Int { @backlog.arrivals }
+
+// The rule for pausing, in terms of the lead that the caller gave. Its sum is exact, not clamped.
+spec fn is_past_its_lead(feed: Feed, combined: Moment) -> Bool {
+  feed.activity is not :idle
+    and feed.options.max_lead is some(lead)
+    and feed.watermark.micros() > combined.micros() + lead.micros()
+}
 
 // Whether every feed but one is just as it was, and no other has come or gone.
 spec fn are_same_except<Id: Key>(id: Id, now: Map<Id, Feed>, before: Map<Id, Feed>) -> Bool {
