@@ -163,6 +163,7 @@ pub fn Merger.join(edit self, id: Id, options: Options = Options {}) fails Refus
       and feed.options == options
       and feed.watermark == beginning_of_time
       and feed.newest == beginning_of_time
+      and (if feed.learner is some(learner) { learner.disorders.size == 0 })
       and feed.activity is :heard
   }
 
@@ -209,6 +210,13 @@ pub fn Merger.push(edit self, id: Id, time: Moment, take value: T) -> Outcome<Id
           and learner.learning == learning
           and sender.watermark == max(was.watermark, sender.newest - learner.lag())
       }
+  }
+
+  // The lag is learned from how far each item is behind its feed's newest.
+  claim if succeeds and (old @feeds).get(id) is some(was) and was.learner is some(before) {
+    @feeds.get(id) is some(sender)
+      and sender.learner is some(learner)
+      and learner.disorders == before.disorders + [max(was.newest - time, 0s)]
   }
 
   claim are_same_except(id, @feeds, old @feeds)
