@@ -407,6 +407,11 @@ pub spec fn Merger.waiting(self) -> [Entry<Id, T>] { @backlog.entries() }
 
 pub spec fn Merger.accepted_count(self) -> Int { @backlog.arrivals }
 
+// What's known about each feed that has joined and not left.
+internal spec fn Merger.members(self) -> Map<Id, Feed> { @feeds }
+
+internal spec fn Merger.clock(self) -> MonotonicTime { @latest_tick }
+
 // The rule for pausing, in terms of the lead that the caller gave. Its sum is exact, not clamped.
 spec fn is_past_its_lead(feed: Feed, combined: Moment) -> Bool {
   feed.activity is not :idle

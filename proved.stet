@@ -1,7 +1,7 @@
 // Laws about whole runs of a merge. This file is only here for its proofs, and the package's users
 // can't import it.
 
-import ./feedmerge { Item, Merger, Options }
+import ./feedmerge { Item, Merger, Options, Status, beginning_of_time }
 
 pub type Step =
   | join(Int, Options)
@@ -73,5 +73,129 @@ spec fn is_sound(state: Run) -> Bool {
     and if state.taken.last() is some(last) {
       last.time < state.merger.watermark
         and every entry in state.merger.waiting() { precedes(last, entry.item) }
+    }
+}
+
+// The laws below are about harm to a feed. They judge the merger by a log that its caller could
+// keep, and don't take its word for what was sent, or when.
+
+// What one feed has done since it joined. It was last heard after the clock read `heard_after`.
+pub data History {
+  options: Options,
+  newest: Moment = beginning_of_time,
+  declared: Moment = beginning_of_time,
+  heard_after: MonotonicTime,
+}
+
+// `furthest` is the latest time that any feed has declared, or just past the newest item.
+pub data Watch {
+  merger: Merger<Int, Int>,
+  clock: MonotonicTime = MonotonicTime.distant_past(),
+  furthest: Moment = beginning_of_time,
+  history: History? = none,
+}
+
+// Takes the steps, and keeps the history of one feed, which can be any of them.
+pub fn watch(watched: Int, steps: [Step]) -> Watch {
+  // No item is made late by a time that no feed has reached.
+  claim result.merger.watermark <= result.furthest
+
+  // A feed isn't dropped, taken to promise more than it did, or set aside before its time.
+  claim if result.history is some(history) {
+    result.merger.status(watched) is some(status) and is_fair(status, history, result.clock)
+  } else {
+    result.merger.status(watched) is none
+  }
+
+  var state = Watch { merger: Merger.new() }
+  for step in steps {
+    invariant is_within_reach(state) and matches_history(state, watched)
+
+    watch_step(edit state, watched, step) catch _ {}
+  }
+
+  state
+}
+
+fn watch_step(edit state: Watch, watched: Int, step: Step) {
+  proved require is_within_reach(state) and matches_history(state, watched)
+  claim is_within_reach(state)
+  claim matches_history(state, watched)
+
+  match step {
+    :join(id, options) => {
+      state.merger.join(id, options)
+      if id == watched {
+        state.history = History { options, heard_after: state.clock }
+      }
+    }
+    :leave(id) => {
+      state.merger.leave(id)
+      if id == watched { state.history = none }
+    }
+    :push(id, time) => {
+      _ = state.merger.push(id, time, 0)
+      state.furthest = max(state.furthest, time + 1us)
+      if id == watched and edit state.history is some(history) {
+        history.newest = max(history.newest, time)
+        history.heard_after = state.clock
+      }
+    }
+    :declare(id, time) => {
+      state.merger.declare(id, time)
+      state.furthest = max(state.furthest, time)
+      if id == watched and edit state.history is some(history) {
+        history.declared = max(history.declared, time)
+        history.heard_after = state.clock
+      }
+    }
+    :tick(now) => {
+      state.merger.tick(now)
+      state.clock = max(state.clock, now)
+    }
+    :next => _ = state.merger.next()
+  }
+}
+
+pub spec fn is_fair(status: Status, history: History, clock: MonotonicTime) -> Bool {
+  is_promised(status.watermark, history)
+    and if status.state is :idle { has_timed_out(history, clock) }
+}
+
+// Whether a watermark is what the feed declared, or trails its newest item by a lag that it allows.
+spec fn is_promised(watermark: Moment, history: History) -> Bool {
+  match history.options.watermark {
+    :declared => watermark == history.declared
+    :fixed_lag(lag) => watermark == max(history.declared, history.newest - lag)
+    :learned(learning) => watermark >= max(history.declared, history.newest - learning.at_most)
+      and watermark <= max(history.declared, history.newest - learning.at_least)
+  }
+}
+
+spec fn has_timed_out(history: History, clock: MonotonicTime) -> Bool {
+  history.options.idle_after is some(limit) and clock - history.heard_after >= limit
+}
+
+// These two hold between one step and the next.
+spec fn is_within_reach(state: Watch) -> Bool {
+  state.merger.watermark <= state.furthest
+    and (every entry in state.merger.waiting() { entry.item.time < state.furthest })
+    and every _, feed in state.merger.members() {
+      feed.watermark <= state.furthest and feed.newest <= state.furthest
+    }
+}
+
+spec fn matches_history(state: Watch, watched: Int) -> Bool {
+  if state.merger.clock() != state.clock { return false }
+  history = state.history else return not state.merger.members().has(watched)
+  history.heard_after <= state.clock
+    and state.merger.members().get(watched) is some(feed)
+    and feed.options == history.options
+    and feed.newest == history.newest
+    and is_promised(feed.watermark, history)
+    and match feed.activity {
+      :heard => true
+      :silent_since(start) => start >= history.heard_after
+      :idle => has_timed_out(history, state.clock)
     }
 }
