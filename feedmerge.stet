@@ -63,6 +63,7 @@ pub type Merger<Id: Key + Ordered + Copy + Owned, T: Owned> {
   // The latest reading of the clock that `tick` has been given.
   latest_tick: MonotonicTime,
 }
+  // `past_newest` is just past the newest waiting item, unless that has been released already.
   claim every entry in @waiting() { entry.item.time < @past_newest }
   claim @past_newest <= @watermark
     or any entry in @waiting() { entry.item.time + 1us == @past_newest }
@@ -98,6 +99,7 @@ pub type Merger<Id: Key + Ordered + Copy + Owned, T: Owned> {
     }
   }
 
+  // Only `tick` moves the clock.
   claim every pub method except [tick] { @latest_tick == old @latest_tick }
 
   // Only `join` and `leave` change which feeds there are, and a feed keeps its options.

@@ -109,6 +109,7 @@ pub fn watch(watched: Int, steps: [Step]) -> Watch {
 
   var state = Watch { merger: Merger.new() }
   for step in steps {
+    // Both laws follow from this, which each step preserves.
     invariant is_within_reach(state) and matches_history(state, watched)
 
     watch_step(edit state, watched, step) catch _ {}
