@@ -81,14 +81,34 @@ A negative duration, a `window` below 1 or an `at_least` above `at_most` is a bu
 - A push or a `next` takes time in proportion to the logarithm of the items held. `tick`, `holdup`, `leave` and a call from the slowest feed also look at every feed. In bench/main.stet, an item takes under 0.1 µs with 8 feeds, 0.4 µs with half a million items held, and 1 µs when 1,000 feeds take strict turns.
 
 ## What's proved
-- Whatever calls are made, items come out by time, then by feed, and then in the order they were pushed. Each accepted item has come out once, or is still waiting (proved.stet).
-- An item is handed back, unchanged, exactly when it's behind the combined watermark. `next` returns an item exactly when one that's waiting is before that watermark.
-- The combined watermark never goes backward, and never moves past an active feed's watermark. If no active feed is holding it, then none is active and every item is released.
-- `holdup` names the active feed with the lowest watermark, and that feed is never paused.
-- Only `tick` sets a feed aside, and it does so exactly when the feed's timed silence has reached its timeout. A push or a declaration ends a silence, and none is timed while a feed is paused.
-- A learned lag stays within its limits, and within them it covers the disorder just seen.
-- A call that's refused changes nothing.
+Of any run of calls (proved.stet):
+- Items come out by time, then by feed, and then in the order they were pushed. Each accepted item has come out once, or is still waiting.
+- The combined watermark is never beyond both the latest time that was declared and one microsecond past the newest item.
+- A feed's watermark is the later of what it has declared and, if it has a lag, its newest item less a lag that its options allow.
+- A feed is idle only if it was given a timeout, and the clock has advanced by that much since the last tick before it was heard, even if some ticks were stale.
 
-The proofs are checked for Int ids and values, and apart from the first, for Text too.
+Of each call:
+- **Items.** An item is handed back, unchanged, exactly when it's behind the combined watermark. `next` returns an item exactly when one that's waiting is before that watermark.
+- **The combined watermark** never goes backward, and never moves past an active feed's watermark. If no active feed is holding it, then none is active and every item is released. With none active, it moves only to just past the newest waiting item.
+- **A feed's watermark** never goes backward while the feed is in the merge. A push raises it to the feed's newest item less its lag, and no further, and a declaration to the time declared. Nothing else moves it.
+- **A learned lag** stays within its limits. Within them, it covers an item's disorder for `window` more items, and is no longer than the worst among the last two windows' worth.
+- **Joining and leaving.** `join` adds a feed with the options that it was given, which never change, and `leave` removes it. A call for one feed leaves the others' watermarks, lags, options and silences alone.
+- **Pausing.** A feed is paused exactly when it's active, and its watermark is more than its `max_lead` past the combined one. `holdup` names the active feed with the lowest watermark, and that feed is never paused.
+- **Idling.** Only `tick` sets a feed aside, and it does so exactly when the feed's timed silence has reached its `idle_after`. A push or a declaration ends a silence, none is timed while a feed is paused, and a stale tick changes nothing.
+- **Reports.** `status`, `is_paused`, `size` and `feed_ids` report that same state.
+- **Refusals.** A call is refused only for a feed that's unknown or has already joined, or for an item at the very last Moment. It then changes nothing.
 
-These are only tested, by examples and against a slow model: which watermark a feed's items give it, when a disorder is forgotten, which feeds are paused, where the combined watermark stops when no feed is active, that `join` and `leave` add and remove the right feed with the right options, and what `status`, `size` and `feed_ids` report.
+### Where the proofs stop
+- They're checked for the types that this package uses. The laws about runs are for Int ids and values, and each call's claims are for Int, Text or both. Other types run the same code, but aren't proved here.
+- They cover calls that return, and rely on the claims of Stet's standard library.
+- They take your timestamps and your clock as given. A stale reading is only recognized if an earlier tick had a later one.
+- They say nothing about speed or memory.
+
+### Checked at run time
+A negative duration, a `window` below 1 or an `at_least` above `at_most` panics where the options are built. The counters of items are checked for overflow, which would take more than 2^56 items.
+
+### Only tested
+- Exactly when, between one window and two, a disorder is forgotten.
+- Whole runs with Text and compound ids.
+
+Both are compared with a slow model (tests/model.tests). It also tries times, lags, leads and timeouts up to the ends of their ranges, and a clock that goes backward.
