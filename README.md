@@ -78,7 +78,7 @@ A negative duration, a `window` below 1 or an `at_least` above `at_most` is a bu
 - When every feed is idle or has left, all the items are released, and the combined watermark moves just past the newest.
 - **Check timestamps that you don't trust before you push them.** One from the year 3000 is believed. As soon as no other active feed holds the combined watermark back, it can follow, and then everything is late.
 - Nothing limits how many items are held. To keep that low, set `max_lead` and obey `is_paused`.
-- A push or a `next` takes time in proportion to the logarithm of the items held. `tick`, `holdup`, `leave` and a call from the slowest feed also look at every feed. In bench/main.stet, an item takes under 0.1 µs with 8 feeds, 0.4 µs with half a million items held, and 1 µs when 1,000 feeds take strict turns.
+- A push or a `next` takes time in proportion to the logarithm of the items held. `tick`, `holdup` and `leave` look at every feed, and so does a push or a declaration with which a feed gets past the combined watermark, or wakes up past it. In bench/main.stet, an item takes under 0.1 µs with 8 feeds, 0.4 µs with half a million items held, and 1 µs when 1,000 feeds take strict turns.
 
 ## What's proved
 Of any run of calls (proved.stet):
@@ -97,12 +97,13 @@ Of each call:
 - **Idling.** Only `tick` sets a feed aside, and it does so exactly when the feed's timed silence has reached its `idle_after`. A push or a declaration ends a silence, none is timed while a feed is paused, and a stale tick changes nothing.
 - **Reports.** `status`, `is_paused`, `size` and `feed_ids` report that same state.
 - **Refusals.** A call is refused only for a feed that's unknown or has already joined, or for an item at the very last Moment. It then changes nothing.
+- **Work.** The work of a push or a declaration doesn't grow with the number of feeds, unless its feed gets past the combined watermark or wakes up past it. That's by Stet's model of steps, in which a Map's size doesn't slow a lookup.
 
 ### Where the proofs stop
-- They're checked for the types that this package uses. The laws about runs are for Int ids and values, and each call's claims are for Int, Text or both. Other types run the same code, but aren't proved here.
+- They're checked for the types that this package uses. The laws about runs and work are for Int ids and values, and each call's claims are for Int, Text or both. Other types run the same code, but aren't proved here.
 - They cover calls that return, and rely on the claims of Stet's standard library.
 - They take your timestamps and your clock as given. A stale reading is only recognized if an earlier tick had a later one.
-- They say nothing about speed or memory.
+- They say nothing else about speed, and nothing about memory.
 
 ### Checked at run time
 A negative duration, a `window` below 1 or an `at_least` above `at_most` panics where the options are built. The counters of items are checked for overflow, which would take more than 2^56 items.

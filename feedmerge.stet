@@ -237,8 +237,12 @@ pub fn Merger.push(edit self, id: Id, time: Moment, take value: T) -> Outcome<Id
     :accepted
   }
 
-  // A feed that was ahead held nothing back, so the others needn't be looked at.
-  if not was_ahead { advance(edit @watermark, @feeds, @past_newest) }
+  // A feed that was ahead held nothing back, and one that isn't ahead now is holding the combined
+  // watermark where it is. Either way, the others needn't be looked at.
+  if not was_ahead and feed.is_ahead_of(@watermark) {
+    advance(edit @watermark, @feeds, @past_newest)
+  }
+
   outcome
 }
 
@@ -257,7 +261,9 @@ pub fn Merger.declare(edit self, id: Id, watermark: Moment) fails Refusal {
   edit feed = @feeds.get(id) else fail :unknown_feed
   was_ahead = feed.is_ahead_of(@watermark)
   feed.declare(watermark)
-  if not was_ahead { advance(edit @watermark, @feeds, @past_newest) }
+  if not was_ahead and feed.is_ahead_of(@watermark) {
+    advance(edit @watermark, @feeds, @past_newest)
+  }
 }
 
 // Sets aside each feed that has been silent for its `idle_after`, until it next pushes or declares.
