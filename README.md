@@ -60,7 +60,7 @@ A `Merger<Id, T>` holds values of any type T. A feed's Id can be a Text, an Int 
 | `feed_ids()`, `size()` | List the feeds, and count the items that haven't been taken. |
 | `watermark` | The combined watermark, at first `beginning_of_time`. Once `next` returns none, no earlier item will come out. |
 
-`leave`, `push` and `declare` fail with `:unknown_feed` if the feed hasn't joined, and `join` fails with `:already_joined` if it has.
+`leave`, `push` and `declare` fail with `:unknown_feed` if the feed hasn't joined, and `join` fails with `:already_joined` if it has. `push` fails with `:time_out_of_range` for an item at the very last Moment.
 
 ## A feed's options
 | Option | Meaning |
@@ -96,7 +96,7 @@ Of each call:
 - **Pausing.** A feed is paused exactly when it's active, and its watermark is more than its `max_lead` past the combined one. `holdup` names the active feed with the lowest watermark, and that feed is never paused.
 - **Idling.** Only `tick` sets a feed aside, and it does so exactly when the feed's timed silence has reached its `idle_after`. A push or a declaration ends a silence, none is timed while a feed is paused, and a stale tick changes nothing.
 - **Reports.** `status`, `is_paused`, `size` and `feed_ids` report that same state.
-- **Refusals.** A call is refused only for a feed that's unknown or has already joined, or for an item at the very last Moment. It then changes nothing.
+- **Refusals.** A call is refused only for a feed that's unknown or has already joined, or for an item at the very last Moment. The failure says which, and the call changes nothing.
 - **Work.** The work of a push or a declaration doesn't grow with the number of feeds, unless its feed gets past the combined watermark or wakes up past it. That's by Stet's model of steps, in which a Map's size doesn't slow a lookup.
 
 ### Where the proofs stop

@@ -159,7 +159,7 @@ pub fn Merger.new() -> Merger<Id, T> {
 // Adds a feed. The combined watermark stays where it is until this feed has passed it, so join all
 // the feeds that you know of before you push anything.
 pub fn Merger.join(edit self, id: Id, options: Options = Options {}) fails Refusal {
-  claim fails == (old @feeds).has(id)
+  claim if (old @feeds).has(id) { fails :already_joined } else { succeeds }
   claim if succeeds {
     @feeds.get(id) is some(feed)
       and feed.options == options
@@ -177,7 +177,7 @@ pub fn Merger.join(edit self, id: Id, options: Options = Options {}) fails Refus
 
 // Removes a feed that has ended. Its items still come out in their turn, and its id may join again.
 pub fn Merger.leave(edit self, id: Id) fails Refusal {
-  claim fails == not (old @feeds).has(id)
+  claim if (old @feeds).has(id) { succeeds } else { fails :unknown_feed }
   claim not @feeds.has(id) and are_same_except(id, @feeds, old @feeds)
 
   if @feeds.swap_remove(id) is none { fail :unknown_feed }
@@ -190,7 +190,14 @@ pub fn Merger.push(edit self, id: Id, time: Moment, take value: T) -> Outcome<Id
   spec pushed = Item<Id, T> { feed: id, time, value: old value }
   spec arrival = (old self).accepted_count()
 
-  claim fails == (not (old @feeds).has(id) or time == end_of_time)
+  claim if not (old @feeds).has(id) {
+    fails :unknown_feed
+  } else if time == end_of_time {
+    fails :time_out_of_range
+  } else {
+    succeeds
+  }
+
   claim if succeeds { @feeds.get(id) is some(sender) and sender.activity is :heard }
   claim if succeeds { (result is :late(_)) == (time < old @watermark) }
   claim if succeeds and result is :late(returned) { identical(returned, pushed) }
@@ -249,7 +256,7 @@ pub fn Merger.push(edit self, id: Id, time: Moment, take value: T) -> Outcome<Id
 // Says that nothing more is expected from a feed before `watermark`. This works under any Policy,
 // so it's also a heartbeat. A feed's watermark never goes backward, so an earlier one is ignored.
 pub fn Merger.declare(edit self, id: Id, watermark: Moment) fails Refusal {
-  claim fails == not (old @feeds).has(id)
+  claim if (old @feeds).has(id) { succeeds } else { fails :unknown_feed }
   claim if (old @feeds).get(id) is some(was) {
     @feeds.get(id) is some(sender)
       and sender.activity is :heard
