@@ -85,7 +85,7 @@ Of any run of calls (proved.stet):
 - Items come out by time, then by feed, and then in the order they were pushed. Each accepted item has come out once, or is still waiting.
 - The combined watermark is never beyond both the latest time that was declared and one microsecond past the newest item.
 - A feed's watermark is the later of what it has declared and, if it has a lag, its newest item less a lag that its options allow.
-- A feed is idle only if it was given a timeout, and the clock has advanced by that much since the last tick before it was heard, even if some ticks were stale.
+- A feed is idle only if it was given a timeout, and the clock has advanced by that much since the first tick after it was last heard or paused. A later tick that finds that time used up does set it aside. Ticks that go backward don't count.
 
 Of each call:
 - **Items.** An item is handed back, unchanged, exactly when it's behind the combined watermark. `next` returns an item exactly when one that's waiting is before that watermark.
@@ -94,7 +94,7 @@ Of each call:
 - **A learned lag** stays within its limits. Within them, it covers an item's disorder for `window` more items, and is no longer than the worst among the last two windows' worth.
 - **Joining and leaving.** `join` adds a feed with the options that it was given, which never change, and `leave` removes it. A call for one feed leaves the others' watermarks, lags, options and silences alone.
 - **Pausing.** A feed is paused exactly when it's active, and its watermark is more than its `max_lead` past the combined one. `holdup` names the active feed with the lowest watermark, and that feed is never paused.
-- **Idling.** Only `tick` sets a feed aside, and it does so exactly when the feed's timed silence has reached its `idle_after`. A push or a declaration ends a silence, none is timed while a feed is paused, and a stale tick changes nothing.
+- **Idling.** Only `tick` sets a feed aside, and it does so exactly when a silence that an earlier tick found has reached the feed's `idle_after`. A push or a declaration ends a silence, none is timed while a feed is paused, and a stale tick changes nothing.
 - **Reports.** `status`, `is_paused`, `size` and `feed_ids` report that same state.
 - **Refusals.** A call is refused only for a feed that's unknown or has already joined, or for an item at the very last Moment. The failure says which, and the call changes nothing.
 - **Work.** The work of a push or a declaration doesn't grow with the number of feeds, unless its feed gets past the combined watermark or wakes up past it. That's by Stet's model of steps, in which a Map's size doesn't slow a lookup.

@@ -80,12 +80,13 @@ spec fn is_sound(state: Run) -> Bool {
 // The laws below are about harm to a feed. They judge the merger by a log that its caller could
 // keep, and don't take its word for what was sent, or when.
 
-// What one feed has done since it joined. It was last heard after the clock read `heard_after`.
+// What one feed has done since it joined.
 pub data History {
   options: Options,
   newest: Moment = beginning_of_time,
   declared: Moment = beginning_of_time,
-  heard_after: MonotonicTime,
+  // The first tick since it was last heard, or was seen to be paused. A stale one doesn't count.
+  silent_from: MonotonicTime? = none,
 }
 
 // `furthest` is the latest time that any feed has declared, or just past the newest item.
@@ -101,7 +102,8 @@ pub fn watch(watched: Int, steps: [Step]) -> Watch {
   // No item is made late by a time that no feed has reached.
   claim result.merger.watermark <= result.furthest
 
-  // A feed isn't dropped, taken to promise more than it did, or set aside before its time.
+  // A feed isn't dropped, taken to promise more than it did, set aside before its time, or waited
+  // for after it.
   claim if result.history is some(history) {
     result.merger.status(watched) is some(status) and is_fair(status, history, result.clock)
   } else {
@@ -127,9 +129,7 @@ fn watch_step(edit state: Watch, watched: Int, step: Step) {
   match step {
     :join(id, options) => {
       state.merger.join(id, options)
-      if id == watched {
-        state.history = History { options, heard_after: state.clock }
-      }
+      if id == watched { state.history = History { options } }
     }
     :leave(id) => {
       state.merger.leave(id)
@@ -140,7 +140,7 @@ fn watch_step(edit state: Watch, watched: Int, step: Step) {
       state.furthest = max(state.furthest, time + 1us)
       if id == watched and edit state.history is some(history) {
         history.newest = max(history.newest, time)
-        history.heard_after = state.clock
+        history.silent_from = none
       }
     }
     :declare(id, time) => {
@@ -148,10 +148,15 @@ fn watch_step(edit state: Watch, watched: Int, step: Step) {
       state.furthest = max(state.furthest, time)
       if id == watched and edit state.history is some(history) {
         history.declared = max(history.declared, time)
-        history.heard_after = state.clock
+        history.silent_from = none
       }
     }
     :tick(now) => {
+      if now >= state.clock and edit state.history is some(history) {
+        is_paused = state.merger.is_paused(watched)
+        history.silent_from = if is_paused { none } else { history.silent_from else now }
+      }
+
       state.merger.tick(now)
       state.clock = max(state.clock, now)
     }
@@ -161,7 +166,11 @@ fn watch_step(edit state: Watch, watched: Int, step: Step) {
 
 pub spec fn is_fair(status: Status, history: History, clock: MonotonicTime) -> Bool {
   is_promised(status.watermark, history)
-    and if status.state is :idle { has_timed_out(history, clock) }
+    and if status.state is :idle {
+      has_timed_out(history, clock)
+    } else {
+      not is_overdue(history, clock)
+    }
 }
 
 // Whether a watermark is what the feed declared, or trails its newest item by a lag that it allows.
@@ -175,7 +184,14 @@ spec fn is_promised(watermark: Moment, history: History) -> Bool {
 }
 
 spec fn has_timed_out(history: History, clock: MonotonicTime) -> Bool {
-  history.options.idle_after is some(limit) and clock - history.heard_after >= limit
+  history.options.idle_after is some(limit)
+    and history.silent_from is some(start)
+    and clock - start >= limit
+}
+
+// The tick that finds a silence doesn't have to end it, even with a timeout of 0s.
+spec fn is_overdue(history: History, clock: MonotonicTime) -> Bool {
+  has_timed_out(history, clock) and history.silent_from != clock
 }
 
 // These two hold between one step and the next.
@@ -190,14 +206,13 @@ spec fn is_within_reach(state: Watch) -> Bool {
 spec fn matches_history(state: Watch, watched: Int) -> Bool {
   if state.merger.clock() != state.clock { return false }
   history = state.history else return not state.merger.members().has(watched)
-  history.heard_after <= state.clock
-    and state.merger.members().get(watched) is some(feed)
+  state.merger.members().get(watched) is some(feed)
     and feed.options == history.options
     and feed.newest == history.newest
     and is_promised(feed.watermark, history)
     and match feed.activity {
-      :heard => true
-      :silent_since(start) => start >= history.heard_after
+      :heard => history.silent_from is none
+      :silent_since(start) => history.silent_from == start and not is_overdue(history, state.clock)
       :idle => has_timed_out(history, state.clock)
     }
 }
