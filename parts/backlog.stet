@@ -48,7 +48,7 @@ pub fn Backlog.take_before(edit self, limit: Moment) -> Item<Id, T>? {
 
   first = try @heap.peek()
   if first.item.time >= limit { return none }
-  entry = try @heap.pop(comes_first)
+  entry = @heap.pop(comes_first) else never
   take entry.item
 }
 
