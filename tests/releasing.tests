@@ -1,4 +1,4 @@
-import feedmerge { Item, beginning_of_time }
+import feedmerge { Item, Merger, beginning_of_time }
 import ./helpers { at, drain, merger_of, send }
 
 test "items wait until every feed has passed them" {
@@ -126,4 +126,25 @@ test "with no feed left, the combined watermark stops at what has been sent" {
   send(edit merger, "a", 1)
   merger.leave("a")
   expect merger.watermark == at(1) + 1us
+}
+
+data Partition { topic: Text, number: Int }
+Partition is Ordered
+
+unique type Receipt { number: Int }
+
+test "an id can be a record, and a value needn't be copyable" {
+  ids = [10, 9].map(number => Partition { topic: "orders", number })
+  var merger = Merger<Partition, Receipt>.new()
+  for id in ids { merger.join(id) }
+  for id in ids {
+    expect merger.push(id, at(1), Receipt { number: id.number }) is :accepted
+  }
+
+  for id in ids { merger.declare(id, at(2)) }
+  for number in [9, 10] {
+    expect merger.next() is some(item) and item.value.number == number
+  }
+
+  expect merger.push(ids[0], at(1), Receipt { number: 7 }) is :late(item) and item.value.number == 7
 }

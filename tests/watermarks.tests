@@ -44,3 +44,13 @@ test "a timestamp far in the future releases nothing that another feed hasn't pa
   for seconds in [1, 2] { send(edit merger, "b", seconds) }
   expect merger.watermark == at(2) and drain(edit merger) == "b1"
 }
+
+test "by default, a disorder is remembered for two windows of 1,000 items at most" {
+  var merger = merger_of(["a"], Options { watermark: :learned(Learning { at_most: 1m }) })
+  send(edit merger, "a", 10)
+  expect merger.push("a", at(6), "") is :late(_)
+  for _ in 2..2000 { send(edit merger, "a", 10) }
+  expect merger.status("a")?.lag == 4s
+  send(edit merger, "a", 10)
+  expect merger.status("a")?.lag == 0s
+}
