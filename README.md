@@ -60,7 +60,7 @@ A `Merger<Id, T>` holds values of any type T. A feed's Id can be a Text, an Int 
 | `feed_ids()`, `size()` | List the feeds, and count the items that haven't been taken. |
 | `watermark` | The combined watermark, at first `beginning_of_time`. Once `next` returns none, no earlier item will come out. |
 
-`leave`, `push` and `declare` fail with `:unknown_feed` if the feed hasn't joined, and `join` fails with `:already_joined` if it has. `push` fails with `:time_out_of_range` for an item at the very last Moment.
+`leave`, `push` and `declare` fail with `:unknown_feed` if the feed hasn't joined, and `join` fails with `:already_joined` if it has. `push` fails with `:time_out_of_range` for an item at the very last Moment, some 18,000 years from now, since no watermark could pass it.
 
 ## A feed's options
 | Option | Meaning |
@@ -76,8 +76,10 @@ A negative duration, a `window` below 1 or an `at_least` above `at_most` is a bu
 ## Things to know
 - An item is released when the combined watermark is *after* its time, since until then another item could tie with it.
 - When every feed is idle or has left, all the items are released, and the combined watermark moves just past the newest.
-- **Check timestamps that you don't trust before you push them.** One from the year 3000 is believed. As soon as no other active feed holds the combined watermark back, it can follow, and then everything is late.
-- Nothing limits how many items are held. To keep that low, set `max_lead` and obey `is_paused`.
+- **Check timestamps that you don't trust before you push them.** One from the year 3000 is believed, and can keep its feed paused. As soon as no other active feed holds the combined watermark back, it can follow, and then everything is late.
+- Nothing limits how many items are held. To keep that low, set `max_lead` and obey `is_paused`. That only looks at watermarks, so a `:declared` feed has to declare as it goes, or it's never paused.
+- **Read the clock as you call `tick`,** and not before a wait. An old reading can cut a feed's timeout short by its age.
+- A feed that you don't read looks silent. If your own loop has been held up, push what has arrived from every feed that isn't paused before you tick.
 - A push or a `next` takes time in proportion to the logarithm of the items held. `tick`, `holdup` and `leave` look at every feed, and so does a push or a declaration with which a feed gets past the combined watermark, or wakes up past it. In bench/main.stet, an item takes under 0.1 µs with 8 feeds, 0.4 µs with half a million items held, and 1 µs when 1,000 feeds take strict turns.
 
 ## What's proved
@@ -111,5 +113,6 @@ A negative duration, a `window` below 1 or an `at_least` above `at_most` panics 
 ### Only tested
 - Exactly when, between one window and two, a disorder is forgotten.
 - Whole runs with Text and compound ids.
+- The options' defaults.
 
-Both are compared with a slow model (tests/model.tests). It also tries times, lags, leads and timeouts up to the ends of their ranges, and a clock that goes backward.
+The first two are compared with a slow model (tests/model.tests). It also tries times, lags, leads and timeouts up to the ends of their ranges, and a clock that goes backward.

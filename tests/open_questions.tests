@@ -1,0 +1,60 @@
+// What happens today in cases that the spec leaves open. NOTES.md puts each one to the owner.
+
+import feedmerge { Options }
+import ./helpers { at, clock, drain, merger_of, send }
+
+const options = Options { watermark: :fixed_lag(2s), idle_after: 10s, max_lead: 5s }
+
+test "a timestamp far in the future pauses its feed, and then one quiet spell makes the rest late" {
+  var merger = merger_of(["a", "b"], options)
+  send(edit merger, "a", 99_000_000_000)
+  send(edit merger, "b", 1)
+  expect merger.is_paused("a")
+  for seconds in [0, 10] { merger.tick(clock(seconds)) }
+  expect merger.watermark == at(99_000_000_000) - 2s
+  expect merger.push("b", at(12), "") is :late(_)
+}
+
+test "a feed whose items run ahead of its declarations isn't paused" {
+  var merger = merger_of(["a", "b"], Options { max_lead: 5s })
+  merger.declare("a", at(0))
+  merger.declare("b", at(1))
+  send(edit merger, "b", 100_000)
+  expect merger.holdup() == "a" and not merger.is_paused("b")
+}
+
+test "after every feed was idle, an item can be late although it's within its feed's lag" {
+  var merger = merger_of(["a"], options)
+  send(edit merger, "a", 10)
+  for seconds in [0, 10] { merger.tick(clock(seconds)) }
+  expect drain(edit merger) == "a10" and merger.status("a")?.watermark == at(8)
+  expect merger.push("a", at(each(9, 10)), "") is :late(_)
+}
+
+test "a stale reading that doesn't go backward shortens a timeout" {
+  var merger = merger_of(["a"], options)
+  merger.tick(clock(0))
+  reading = clock(1)
+  send(edit merger, "a", 100)  // Suppose that this comes 99 seconds after the reading.
+  merger.tick(reading)
+  merger.tick(clock(100))
+  expect merger.status("a")?.state == :idle
+}
+
+test "after a reading far in the future, nobody is set aside" {
+  var merger = merger_of(["a"], options)
+  merger.tick(MonotonicTime.distant_future())
+  for seconds in [0, 1000] { merger.tick(clock(seconds)) }
+  expect merger.holdup() == "a"
+}
+
+test "a feed that's heard from but never advances holds the merge up" {
+  var merger = merger_of(["a", "b"], options)
+  send(edit merger, "b", 100)
+  for seconds in 0..100 {
+    merger.declare("a", at(0))
+    merger.tick(clock(seconds))
+  }
+
+  expect merger.holdup() == "a" and merger.is_paused("b") and drain(edit merger) == ""
+}
