@@ -99,13 +99,12 @@ Of each call:
 - **Idling.** Only `tick` sets a feed aside, and it does so exactly when a silence that an earlier tick found has reached the feed's `idle_after`. A push or a declaration ends a silence, none is timed while a feed is paused, and a stale tick changes nothing.
 - **Reports.** `status`, `is_paused`, `size` and `feed_ids` report that same state.
 - **Refusals.** A call is refused only for a feed that's unknown or has already joined, or for an item at the very last Moment. The failure says which, and the call changes nothing.
-- **Work.** The work of a push or a declaration doesn't grow with the number of feeds, unless its feed gets past the combined watermark or wakes up past it. That's by Stet's model of steps, in which a Map's size doesn't slow a lookup.
 
 ### Where the proofs stop
-- They're checked for the types that this package uses. The laws about runs and work are for Int ids and values, and each call's claims are for Int, Text or both. Other types run the same code, but aren't proved here.
+- They're checked for the types that this package uses. The laws about runs are for Int ids and values, and each call's claims are for Int, Text or both. Other types run the same code, but aren't proved here.
 - They cover calls that return, and rely on the claims of Stet's standard library.
 - They take your timestamps and your clock as given. A stale reading is only recognized if an earlier tick had a later one.
-- They say nothing else about speed, and nothing about memory.
+- They say nothing about speed or memory.
 
 ### Checked at run time
 A negative duration, a `window` below 1 or an `at_least` above `at_most` panics where the options are built. The counters of items are checked for overflow, which would take more than 2^56 items.
@@ -114,5 +113,6 @@ A negative duration, a `window` below 1 or an `at_least` above `at_most` panics 
 - Exactly when, between one window and two, a disorder is forgotten.
 - Whole runs with Text and compound ids.
 - The options' defaults.
+- Which pushes and declarations avoid looking at every feed (tests/scale.tests).
 
 The first two are compared with a slow model (tests/model.tests). It also tries times, lags, leads and timeouts up to the ends of their ranges, and a clock that goes backward.

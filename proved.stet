@@ -1,7 +1,6 @@
-// Laws about whole runs of a merge, and about the work that a call does. This file is only here for
-// its proofs, and the package's users can't import it.
+// Laws about whole runs of a merge. This file is only here for its proofs, and the package's users
+// can't import it.
 
-import cost
 import ./feedmerge { Item, Merger, Options, Status, beginning_of_time }
 
 pub type Step =
@@ -215,30 +214,4 @@ spec fn matches_history(state: Watch, watched: Int) -> Bool {
       :silent_since(start) => history.silent_from == start and not is_overdue(history, state.clock)
       :idle => has_timed_out(history, state.clock)
     }
-}
-
-// The laws below are about work. They're stated here, for Int ids, because a Text takes longer to
-// look up the longer it is. The numbers are generous. What matters is that they don't grow with the
-// number of feeds.
-
-pub fn push_once(edit merger: Merger<Int, Int>, id: Int, time: Moment) {
-  claim if not has_overtaken(id, old merger, merger) {
-    cost.steps() <= 100 * (1 + (old merger).waiting().size)
-  }
-
-  _ = merger.push(id, time, 0)
-}
-
-pub fn declare_once(edit merger: Merger<Int, Int>, id: Int, time: Moment) {
-  claim if not has_overtaken(id, old merger, merger) { cost.steps() <= 100 }
-
-  merger.declare(id, time)
-}
-
-// Whether a feed that was idle, or was being waited for, is now past where the merge had got to.
-pub spec fn has_overtaken(id: Int, before: Merger<Int, Int>, now: Merger<Int, Int>) -> Bool {
-  before.members().get(id) is some(was)
-    and (was.activity is :idle or was.watermark <= before.watermark)
-    and now.members().get(id) is some(feed)
-    and feed.watermark > before.watermark
 }
