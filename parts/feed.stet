@@ -16,6 +16,9 @@ pub data Options {
   // How far the feed's watermark may run ahead of the combined one before the feed is paused. With
   // none, it's never paused.
   max_lead: Span? = none,
+  // How far an item may be past the latest time that any feed has had accepted or has declared, on
+  // top of how long that time has stood still. With none, every item's time is believed.
+  max_jump: Span? = none,
 }
 
 // A `paused` feed is too far ahead, and shouldn't be read for now. An `idle` one has been set
