@@ -34,8 +34,11 @@ pub type State = feeds.State
 // An item has a `feed`, a `time` and a `value`.
 pub type Item<Id: Ordered + Owned, T: Owned> = backlog.Item<Id, T>
 
-// What became of an item that was pushed.
-pub type Outcome<Id: Ordered + Owned, T: Owned> = accepted | late(Item<Id, T>)
+// What became of an item that was pushed. One that's late, or too far ahead, is handed back.
+pub type Outcome<Id: Ordered + Owned, T: Owned> =
+  | accepted
+  | late(Item<Id, T>)
+  | too_far(Item<Id, T>)
 
 // Why a call was refused. Such a call changes nothing.
 pub type Refusal = unknown_feed | already_joined | time_out_of_range

@@ -88,18 +88,26 @@ pub data History {
   silent_from: MonotonicTime? = none,
 }
 
-// `furthest` is the latest time that any feed has declared, or just past the newest item.
+// `furthest` is the latest time that any feed has declared, or just past the newest accepted item.
 pub data Watch {
   merger: Merger<Int, Int>,
   clock: MonotonicTime = MonotonicTime.distant_past(),
   furthest: Moment = beginning_of_time,
+  // The latest time that has been accepted or declared, and the first tick since that changed.
+  front: Moment = beginning_of_time,
+  still_from: MonotonicTime? = none,
   history: History? = none,
+  // Whether an item of the watched feed has been wrongly believed, or wrongly called too far ahead.
+  has_misjudged: Bool = false,
 }
 
 // Takes the steps, and keeps the history of one feed, which can be any of them.
 pub fn watch(watched: Int, steps: [Step]) -> Watch {
-  // No item is made late by a time that no feed has reached.
+  // No item is made late by a time that no feed has reached, or by an item that was handed back.
   claim result.merger.watermark <= result.furthest
+
+  // No time beyond a feed's allowance gets in, and none within it is turned away as too far ahead.
+  claim not result.has_misjudged
 
   // A feed isn't dropped, taken to promise more than it did, set aside before its time, or waited
   // for after it.
@@ -111,8 +119,8 @@ pub fn watch(watched: Int, steps: [Step]) -> Watch {
 
   var state = Watch { merger: Merger.new() }
   for step in steps {
-    // Both laws follow from this, which each step preserves.
-    invariant is_within_reach(state) and matches_history(state, watched)
+    // The laws follow from this, which each step preserves.
+    invariant is_within_reach(state) and matches_history(state, watched) and not state.has_misjudged
 
     watch_step(edit state, watched, step) catch _ {}
   }
@@ -124,6 +132,7 @@ fn watch_step(edit state: Watch, watched: Int, step: Step) {
   proved require is_within_reach(state) and matches_history(state, watched)
   claim is_within_reach(state)
   claim matches_history(state, watched)
+  claim state.has_misjudged == (old state).has_misjudged
 
   match step {
     :join(id, options) => {
@@ -135,9 +144,15 @@ fn watch_step(edit state: Watch, watched: Int, step: Step) {
       if id == watched { state.history = none }
     }
     :push(id, time) => {
-      _ = state.merger.push(id, time, 0)
-      state.furthest = max(state.furthest, time + 1us)
-      if id == watched and edit state.history is some(history) {
+      outcome = state.merger.push(id, time, 0)
+      is_believed = outcome is not :too_far(_)
+      if id == watched and is_believed != state.allows(time) { state.has_misjudged = true }
+      if outcome is :accepted {
+        state.furthest = max(state.furthest, time + 1us)
+        state.note(time)
+      }
+
+      if id == watched and is_believed and edit state.history is some(history) {
         history.newest = max(history.newest, time)
         history.silent_from = none
       }
@@ -145,6 +160,7 @@ fn watch_step(edit state: Watch, watched: Int, step: Step) {
     :declare(id, time) => {
       state.merger.declare(id, time)
       state.furthest = max(state.furthest, time)
+      state.note(time)
       if id == watched and edit state.history is some(history) {
         history.declared = max(history.declared, time)
         history.silent_from = none
@@ -156,11 +172,27 @@ fn watch_step(edit state: Watch, watched: Int, step: Step) {
         history.silent_from = if is_paused { none } else { history.silent_from else now }
       }
 
+      if now >= state.clock { state.still_from = state.still_from else now }
       state.merger.tick(now)
       state.clock = max(state.clock, now)
     }
     :next => _ = state.merger.next()
   }
+}
+
+// Logs a time that was accepted or declared.
+fn Watch.note(edit self, time: Moment) {
+  if time > @front { @still_from = none }
+  @front = max(@front, time)
+}
+
+// Whether a time is within the watched feed's allowance. The sum is exact, not clamped.
+fn Watch.allows(self, time: Moment) -> Bool {
+  history = @history else return true
+  jump = history.options.max_jump else return true
+  standstill = @clock - (@still_from else @clock)
+  @front == beginning_of_time
+    or time.micros() <= @front.micros() + jump.micros() + standstill.micros()
 }
 
 pub spec fn is_fair(status: Status, history: History, clock: MonotonicTime) -> Bool {

@@ -14,7 +14,7 @@ type Time = Int where earliest <= it <= latest
 type Span = Int where 0 <= it <= longest
 type Window = Int where it >= 1
 type Kind = declared | fixed(Span) | learned(Span, Span, Window)
-data Setup { kind: Kind, idle_after: Span?, max_lead: Span? }
+data Setup { kind: Kind, idle_after: Span?, max_lead: Span?, max_jump: Span? }
 
 // A tick moves the clock by some amount, which may be negative.
 type Step =
@@ -69,6 +69,19 @@ data Model<Id: Key + Ordered + Copy + Owned> {
   held: List<Item<Id, Int>> = [],
   combined: Int = earliest,
   ticks: List<Int> = [],
+  // Each time that was accepted or declared, and how many ticks came before it.
+  reached: List<(Int, Size)> = [],
+}
+
+fn Model.is_too_far(self, id: Id, time: Int) -> Bool {
+  sender = @feeds.first_where(feed => feed.id == id) else return false
+  jump = sender.setup.max_jump else return false
+  front = @reached.map(((reached, _)) => reached).max() else earliest
+  if front == earliest { return false }
+  (_, moved) = @reached.first_where(((reached, _)) => reached == front) else panic("it was reached")
+  since = @ticks[moved..]
+  standstill = if since.is_empty() { 0 } else { since[since.size - 1] - since[0] }
+  time > front + jump + standstill
 }
 
 fn Model.slowest(self) -> (Int, Id)? {
@@ -96,6 +109,7 @@ fn options_of(setup: Setup) -> Options {
   var options = Options { watermark }
   if setup.idle_after is some(micros) { options.idle_after = micros * 1us }
   if setup.max_lead is some(micros) { options.max_lead = micros * 1us }
+  if setup.max_jump is some(micros) { options.max_jump = micros * 1us }
   options
 }
 
@@ -105,6 +119,8 @@ data Both<Id: Key + Ordered + Copy + Owned> {
   model: Model<Id> = Model {},
   now: Int = 0,
   pushes: Int = 0,
+  // Whether the feeds of a random run may have a `max_jump`.
+  limits_jumps: Bool = false,
 }
 
 fn Both.join(edit self, id: Id, setup: Setup) {
@@ -128,6 +144,7 @@ fn Both.leave(edit self, id: Id) {
 fn Both.push(edit self, id: Id, time: Int) {
   @pushes += 1
   item = Item<Id, Int> { feed: id, time: moment(time), value: @pushes }
+  is_too_far = @model.is_too_far(id, time)
   edit feed = @model.feeds.first_where(each => each.id == id) else {
     expect @merger.push(id, item.time, item.value) fails :unknown_feed
     return
@@ -135,6 +152,11 @@ fn Both.push(edit self, id: Id, time: Int) {
 
   if time == latest {
     expect @merger.push(id, item.time, item.value) fails :time_out_of_range
+    return
+  }
+
+  if is_too_far {
+    expect @merger.push(id, item.time, item.value) == :too_far(item)
     return
   }
 
@@ -146,6 +168,7 @@ fn Both.push(edit self, id: Id, time: Int) {
   } else {
     expect @merger.push(id, item.time, item.value) == :accepted
     @model.held.push(item)
+    @model.reached.push((time, @model.ticks.size))
   }
 }
 
@@ -158,6 +181,7 @@ fn Both.declare(edit self, id: Id, time: Int) {
   @merger.declare(id, moment(time))
   feed.silent_ticks.clear()
   feed.promises.push(time)
+  @model.reached.push((time, @model.ticks.size))
 }
 
 fn Both.tick(edit self, elapsed: Int) {
@@ -213,22 +237,24 @@ fn near(edit rng: random.Rng, landmarks: [Int], low: Int, high: Int) -> Int {
   (landmarks[rng.below(landmarks.size)] + rng.below(5) - 2).clamp(low, high)
 }
 
-fn random_setup(edit rng: random.Rng, spans: [Int]) -> Setup {
-  [lag, extra, timeout, lead] = List.filled_by(4, _ => near(edit rng, spans, 0, longest)) else never
+fn Both.random_setup(self, edit rng: random.Rng, spans: [Int]) -> Setup {
+  [lag, extra, timeout, lead, jump] =
+    List.filled_by(5, _ => near(edit rng, spans, 0, longest)) else never
   window = if rng.below(10) == 0 { Int.max_value() } else { 1 + rng.below(5) }
   Setup {
     kind: [Kind.declared, :fixed(lag), :learned(lag, extra, window)][rng.below(3)],
     idle_after: if rng.below(4) == 0 { none } else { timeout },
     max_lead: if rng.below(4) == 0 { none } else { lead },
+    max_jump: if not @limits_jumps or rng.below(4) == 0 { none } else { jump },
   }
 }
 
-// Takes one step. A feed that joins gets a lag, a timeout and a lead that are close to the `spans`.
+// Takes one step. A feed that joins gets durations that are close to the `spans`.
 fn Both.run_random(edit self, edit rng: random.Rng, time: Int, elapsed: Int, spans: [Int]) {
   place = rng.below(3)
   @run(match rng.below(40) {
     0 => :leave(place)
-    1..=4 => :join(place, random_setup(edit rng, spans))
+    1..=4 => :join(place, @random_setup(edit rng, spans))
     5..=9 => :declare(place, time)
     10..=16 => :tick(elapsed)
     17..=26 => :next
@@ -240,7 +266,8 @@ fn Both.run_random(edit self, edit rng: random.Rng, time: Int, elapsed: Int, spa
 // feed's do, for long enough that lags are forgotten, and feeds pause, fall idle and come back.
 // Small numbers make ties, and hits on a limit, common.
 fn long_run<Id: Key + Ordered + Copy + Owned>(ids: [Id], start: Int, seed: u64) {
-  var both = Both<Id> { ids: copy ids, merger: Merger.new() }, rng = random.new(seed)
+  var both = Both<Id> { ids: copy ids, merger: Merger.new(), limits_jumps: each(false, true) }
+  var rng = random.new(seed)
   for round in 0..300 {
     time = min(start + round / 3 + rng.below(8), latest)
     elapsed = if rng.below(8) == 0 { -rng.below(5) } else { rng.below(3) }
@@ -269,8 +296,9 @@ test "long runs with compound ids give what the model does" (seed: u64) {
 // before. Spans are about as long as those jumps, so they're often hit exactly, or missed by one.
 test "runs across the whole range of times give what the model does" (seed: u64) {
   spans = [0, longest / 2, longest]
-  var both = Both<Int> { ids: [0, 1, 2], merger: Merger.new() }, rng = random.new(seed)
-  for place in 0..3 { both.run(:join(place, random_setup(edit rng, spans))) }
+  var both = Both<Int> { ids: [0, 1, 2], merger: Merger.new(), limits_jumps: each(false, true) }
+  var rng = random.new(seed)
+  for place in 0..3 { both.run(:join(place, both.random_setup(edit rng, spans))) }
   for round in 0..90 {
     time = near(edit rng, [earliest, 0, latest][..=round / 30], earliest, latest)
     elapsed = near(edit rng, if rng.below(8) == 0 { spans } else { [0] }, -1, longest)
