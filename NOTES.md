@@ -11,14 +11,16 @@
 
 ## Rules that must always hold
 1. Items come out in time order. Ties follow the fixed feed order, and then the order in which they were pushed.
-2. No item is lost or repeated. It comes out once, or it's handed back as late, and it's late only if it's behind the released position.
+2. No item is lost or repeated. It comes out once, or it's handed back as late or as too far ahead. It's late only if it's behind the released position. It's too far ahead only if the front has moved, and the item is past it by more than its feed's `max_jump` plus the standstill.
 3. An item is released when every active feed has passed it, and no sooner.
 4. The combined watermark never goes backward, whoever joins or wakes up.
 5. A feed is set aside only after it has been silent for its whole timeout, by the readings given to `tick`, and never for being paused.
 6. Pausing never stalls the merge: the feed that's named as holding things up is free to send.
+7. An item that's handed back as too far ahead leaves no trace: every later answer is what it would have been had the item never been pushed.
+8. A merge in which no feed has a `max_jump` believes every item, and isn't slowed by that option.
 
 ## Other rules
 - A call that's refused changes nothing, and isn't a sign of life from its feed.
-- Any push or declaration is a sign of life, even a late item or a watermark that doesn't move.
+- A late item is a sign of life, and so is a declaration that doesn't move a watermark. An item that's too far ahead isn't.
 - `is_paused` is false for a feed that hasn't joined, and `status` is none.
 - It takes two ticks to set a feed aside, even with an `idle_after` of 0s.

@@ -10,6 +10,7 @@ pub module
 
 import ./parts/backlog
 import ./parts/feed as feeds { Feed }
+import ./parts/front { Front }
 import ./parts/lag
 
 // The earliest Moment, which is where every watermark starts.
@@ -57,19 +58,23 @@ Refusal is Shown {
 // the same time come out in the order of their feeds' ids, and then in the order they were pushed.
 pub type Merger<Id: Key + Ordered + Copy + Owned, T: Owned> {
   feeds: Map<Id, Feed>,
+  // The `max_jump` of each feed that has one. In Feed, it would slow every pass over the feeds.
+  max_jumps: Map<Id, Span>,
   backlog: backlog.Backlog<Id, T>,
   // The combined watermark. Everything before it has been released, so once `next` returns none,
   // no earlier item will ever come out.
   pub readonly watermark: Moment,
-  // The earliest watermark that would release every item that has been accepted.
-  past_newest: Moment,
+  front: Front,
   // The latest reading of the clock that `tick` has been given.
   latest_tick: MonotonicTime,
 }
+  claim every id, feed in @feeds { @max_jumps.get(id) == feed.options.max_jump }
+  claim every id, _ in @max_jumps { @feeds.has(id) }
+
   // `past_newest` is just past the newest waiting item, unless that has been released already.
-  claim every entry in @waiting() { entry.item.time < @past_newest }
-  claim @past_newest <= @watermark
-    or any entry in @waiting() { entry.item.time + 1us == @past_newest }
+  claim every entry in @waiting() { entry.item.time < @front.past_newest }
+  claim @front.past_newest <= @watermark
+    or any entry in @waiting() { entry.item.time + 1us == @front.past_newest }
 
   // The combined watermark never goes backward, and never moves past an active feed.
   claim every pub method {
@@ -88,7 +93,13 @@ pub type Merger<Id: Key + Ordered + Copy + Owned, T: Owned> {
 
   // Nor does it lag. Either an active feed is holding it, or everything has been released.
   claim (any _, feed in @feeds { feed.is_active() and feed.watermark <= @watermark })
-    or (every _, feed in @feeds { not feed.is_active() }) and @past_newest <= @watermark
+    or (every _, feed in @feeds { not feed.is_active() }) and @front.past_newest <= @watermark
+
+  // No item is both late and too far ahead, since the watermarks don't outrun the front and a
+  // standstill is never negative.
+  claim @watermark <= @front.time() + 1us
+  claim every _, feed in @feeds { max(feed.watermark, feed.newest) <= @front.time() }
+  claim if @front.still_since() is some(start) { start <= @latest_tick }
 
   // No silence is being timed for a paused feed, so it has its whole timeout when it resumes.
   claim every _, feed in @feeds {
@@ -135,6 +146,9 @@ pub type Merger<Id: Key + Ordered + Copy + Owned, T: Owned> {
     }
   }
 
+  // Only `push`, `declare` and `tick` change the front, so it outlasts a feed that leaves.
+  claim every pub method except [push, declare, tick] { @front == old @front }
+
   // A call that's refused changes nothing.
   claim every pub method {
     if fails { identical(self, old self) }
@@ -149,12 +163,14 @@ pub fn Merger.new() -> Merger<Id, T> {
   claim result.waiting().size == 0 and result.accepted_count() == 0
   claim result.feeds.size == 0 and result.watermark == beginning_of_time
   claim result.latest_tick == MonotonicTime.distant_past()
+  claim result.front.time() == beginning_of_time and result.front.still_since() is none
 
   Merger {
     feeds: Map(),
+    max_jumps: Map(),
     backlog: backlog.Backlog.new(),
     watermark: beginning_of_time,
-    past_newest: beginning_of_time,
+    front: Front.new(),
     latest_tick: MonotonicTime.distant_past(),
   }
 }
@@ -176,6 +192,7 @@ pub fn Merger.join(edit self, id: Id, options: Options = Options {}) fails Refus
 
   if @feeds.has(id) { fail :already_joined }
   @feeds[id] = Feed.new(options)
+  if options.max_jump is some(limit) { @max_jumps[id] = limit }
 }
 
 // Removes a feed that has ended. Its items still come out in their turn, and its id may join again.
@@ -184,11 +201,13 @@ pub fn Merger.leave(edit self, id: Id) fails Refusal {
   claim not @feeds.has(id) and are_same_except(id, @feeds, old @feeds)
 
   if @feeds.swap_remove(id) is none { fail :unknown_feed }
-  advance(edit @watermark, @feeds, @past_newest)
+  _ = @max_jumps.swap_remove(id)
+  advance(edit @watermark, @feeds, @front.past_newest)
 }
 
-// Takes in an item, or hands it back if its time is before the combined watermark. A late item
-// still counts toward its feed's learned lag.
+// Takes in an item, or hands it back if its time is before the combined watermark, or further ahead
+// than its feed's `max_jump` allows. A late item still counts toward its feed's learned lag. One
+// that's too far ahead changes nothing, and may be pushed again later.
 pub fn Merger.push(edit self, id: Id, time: Moment, take value: T) -> Outcome<Id, T> fails Refusal {
   spec pushed = Item<Id, T> { feed: id, time, value: old value }
   spec arrival = (old self).accepted_count()
@@ -201,7 +220,25 @@ pub fn Merger.push(edit self, id: Id, time: Moment, take value: T) -> Outcome<Id
     succeeds
   }
 
-  claim if succeeds { @feeds.get(id) is some(sender) and sender.activity is :heard }
+  claim if succeeds and (old @feeds).get(id) is some(was) {
+    (result is :too_far(_)) == is_too_far(time, was, old @front, old @latest_tick)
+  }
+
+  // An item that's too far ahead leaves no trace.
+  claim if succeeds and result is :too_far(returned) {
+    identical(returned, pushed) and identical(self, old self)
+  }
+
+  claim if succeeds and result is :accepted {
+    is_raised_to(time, @front, old @front)
+  } else {
+    @front == old @front
+  }
+
+  claim if succeeds and result is not :too_far(_) {
+    @feeds.get(id) is some(sender) and sender.activity is :heard
+  }
+
   claim if succeeds { (result is :late(_)) == (time < old @watermark) }
   claim if succeeds and result is :late(returned) { identical(returned, pushed) }
   claim if succeeds and result is :accepted {
@@ -212,7 +249,7 @@ pub fn Merger.push(edit self, id: Id, time: Moment, take value: T) -> Outcome<Id
   }
 
   // The sender's watermark rises to its newest item less its lag, and no further.
-  claim if succeeds and (old @feeds).get(id) is some(was) {
+  claim if succeeds and result is not :too_far(_) and (old @feeds).get(id) is some(was) {
     @feeds.get(id) is some(sender)
       and sender.newest == max(was.newest, time)
       and match was.options.watermark {
@@ -225,7 +262,10 @@ pub fn Merger.push(edit self, id: Id, time: Moment, take value: T) -> Outcome<Id
   }
 
   // The lag is learned from how far each item is behind its feed's newest.
-  claim if succeeds and (old @feeds).get(id) is some(was) and was.learner is some(before) {
+  claim if succeeds
+      and result is not :too_far(_)
+      and (old @feeds).get(id) is some(was)
+      and was.learner is some(before) {
     @feeds.get(id) is some(sender)
       and sender.learner is some(learner)
       and learner.disorders == before.disorders + [max(was.newest - time, 0s)]
@@ -235,22 +275,27 @@ pub fn Merger.push(edit self, id: Id, time: Moment, take value: T) -> Outcome<Id
 
   edit feed = @feeds.get(id) else fail :unknown_feed
   if time == end_of_time { fail :time_out_of_range }
+
+  item = Item<Id, T> { feed: id, time, value }
+  if @max_jumps.get(id) is some(limit) and not @front.allows(time, limit, @latest_tick) {
+    return :too_far(item)
+  }
+
   was_ahead = feed.is_ahead_of(@watermark)
   feed.observe(time)
 
-  item = Item<Id, T> { feed: id, time, value }
   outcome: Outcome<Id, T> = if time < @watermark {
     :late(item)
   } else {
     @backlog.add(item)
-    @past_newest = max(@past_newest, time + 1us)
+    @front.accept(time)
     :accepted
   }
 
   // A feed that was ahead held nothing back, and one that isn't ahead now is holding the combined
   // watermark where it is. Either way, the others needn't be looked at.
   if not was_ahead and feed.is_ahead_of(@watermark) {
-    advance(edit @watermark, @feeds, @past_newest)
+    advance(edit @watermark, @feeds, @front.past_newest)
   }
 
   outcome
@@ -258,6 +303,7 @@ pub fn Merger.push(edit self, id: Id, time: Moment, take value: T) -> Outcome<Id
 
 // Says that nothing more is expected from a feed before `watermark`. This works under any Policy,
 // so it's also a heartbeat. A feed's watermark never goes backward, so an earlier one is ignored.
+// It's believed whatever the feed's `max_jump`, so it can give a starting time or confirm a jump.
 pub fn Merger.declare(edit self, id: Id, watermark: Moment) fails Refusal {
   claim if (old @feeds).has(id) { succeeds } else { fails :unknown_feed }
   claim if (old @feeds).get(id) is some(was) {
@@ -266,21 +312,29 @@ pub fn Merger.declare(edit self, id: Id, watermark: Moment) fails Refusal {
       and sender.watermark == max(was.watermark, watermark)
   }
 
+  claim if succeeds { is_raised_to(watermark, @front, old @front) }
   claim are_same_except(id, @feeds, old @feeds)
 
   edit feed = @feeds.get(id) else fail :unknown_feed
   was_ahead = feed.is_ahead_of(@watermark)
   feed.declare(watermark)
+  @front.declare(watermark)
   if not was_ahead and feed.is_ahead_of(@watermark) {
-    advance(edit @watermark, @feeds, @past_newest)
+    advance(edit @watermark, @feeds, @front.past_newest)
   }
 }
 
 // Sets aside each feed that has been silent for its `idle_after`, until it next pushes or declares.
 // Call this regularly, since a silence is timed from the first tick after the feed was last heard.
-// A tick whose time is before an earlier tick's is ignored.
+// Ticks also time the standstill that's added to a `max_jump`. A tick whose time is before an
+// earlier tick's is ignored.
 pub fn Merger.tick(edit self, now: MonotonicTime) {
   claim @latest_tick == max(old @latest_tick, now)
+  claim if now >= old @latest_tick {
+    @front.time() == (old @front).time()
+      and @front.still_since() == ((old @front).still_since() else now)
+  }
+
   claim if now < old @latest_tick {
     identical(self, old self)
   } else {
@@ -304,9 +358,10 @@ pub fn Merger.tick(edit self, now: MonotonicTime) {
   // To time a silence from a stale reading would count time during which the feed was still heard.
   if now < @latest_tick { return }
   @latest_tick = now
+  @front.tick(now)
 
   for _, edit feed in @feeds { feed.tick(now, @watermark) }
-  advance(edit @watermark, @feeds, @past_newest)
+  advance(edit @watermark, @feeds, @front.past_newest)
 }
 
 // Removes and returns the next released item, or returns none if no more are released yet.
@@ -429,6 +484,22 @@ pub spec fn Merger.accepted_count(self) -> Int { @backlog.arrivals }
 internal spec fn Merger.members(self) -> Map<Id, Feed> { @feeds }
 
 internal spec fn Merger.clock(self) -> MonotonicTime { @latest_tick }
+
+internal spec fn Merger.reached(self) -> Front { @front }
+
+// The rule for jumps, in terms of the limit that the caller gave. Its sum is exact, not clamped.
+spec fn is_too_far(time: Moment, feed: Feed, front: Front, clock: MonotonicTime) -> Bool {
+  standstill = clock - (front.still_since() else clock)
+  front.time() != beginning_of_time
+    and feed.options.max_jump is some(jump)
+    and time.micros() > front.time().micros() + jump.micros() + standstill.micros()
+}
+
+// Whether the front has taken in a time. Only one that moves it ends its standstill.
+spec fn is_raised_to(time: Moment, now: Front, before: Front) -> Bool {
+  now.time() == max(before.time(), time)
+    and now.still_since() == if time > before.time() { none } else { before.still_since() }
+}
 
 // The rule for pausing, in terms of the lead that the caller gave. Its sum is exact, not clamped.
 spec fn is_past_its_lead(feed: Feed, combined: Moment) -> Bool {

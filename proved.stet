@@ -236,6 +236,8 @@ spec fn is_within_reach(state: Watch) -> Bool {
 
 spec fn matches_history(state: Watch, watched: Int) -> Bool {
   if state.merger.clock() != state.clock { return false }
+  front = state.merger.reached()
+  if front.time() != state.front or front.still_since() != state.still_from { return false }
   history = state.history else return not state.merger.members().has(watched)
   state.merger.members().get(watched) is some(feed)
     and feed.options == history.options
