@@ -1,4 +1,4 @@
-// Lags, leads and timeouts that reach the ends of the range of times, where sums are clamped.
+// Lags, leads, jumps and timeouts at the ends of the range of times, where sums are clamped.
 
 import feedmerge { Learning, Options, beginning_of_time }
 import ./helpers { drain, merger_of }
@@ -61,4 +61,24 @@ test "a watermark at the last Moment releases everything, and the rest is late" 
   merger.declare("a", last)
   expect drain(edit merger) == "latest"
   expect merger.push("a", last - 1us, "") is :late(_)
+}
+
+test "a jump can be nearly as long as all of time" {
+  (jump, is_allowed) = each((longest - 2us, true), (longest - 3us, false))
+  var merger = merger_of(["a"], Options { max_jump: jump })
+  expect merger.push("a", first + 1us, "") is :accepted
+  expect (merger.push("a", last - 1us, "") is :accepted) == is_allowed
+}
+
+test "the longest jump and the longest standstill don't overflow" {
+  var merger = merger_of(["a"], Options { max_jump: longest })
+  merger.declare("a", first + 1us)
+  merger.tick(MonotonicTime.distant_past())
+  merger.tick(MonotonicTime.distant_future())
+  expect merger.push("a", last - 1us, "") is :accepted
+}
+
+test "an item at the first Moment leaves the front where it began" {
+  var merger = merger_of(["a"], Options { max_jump: 0s })
+  for time in [first, last - 1us] { expect merger.push("a", time, "") is :accepted }
 }
