@@ -249,3 +249,34 @@ spec fn matches_history(state: Watch, watched: Int) -> Bool {
       :idle => has_timed_out(history, state.clock)
     }
 }
+
+// The laws below are about the opposite harm, of a `max_jump` that locks true items out.
+
+// After a quiet spell of any length, an item that has only kept pace with the clock is believed.
+pub fn carries_on(
+  edit merger: Merger<Int, Int>,
+  before: Item<Int, Int>,
+  dusk: MonotonicTime,
+  dawn: MonotonicTime,
+  after: Item<Int, Int>,
+) -> Bool {
+  proved require merger.clock() <= dusk <= dawn and after.time - before.time <= dawn - dusk
+  claim if succeeds { result }
+
+  if merger.push(before.feed, before.time, before.value) is :too_far(_) { return true }
+  prove merger.reached().time() >= before.time and merger.clock() <= dusk
+  merger.tick(dusk)
+  prove merger.clock() == dusk and merger.reached().still_since() is some(start) and start <= dusk
+  merger.tick(dawn)
+  prove merger.reached().time() >= before.time
+  prove merger.clock() == dawn and merger.reached().still_since() is some(start) and start <= dusk
+  merger.push(after.feed, after.time, after.value) is not :too_far(_)
+}
+
+// Whatever has happened to a merge, an item is believed once any feed has declared its time.
+pub fn can_be_confirmed(edit merger: Merger<Int, Int>, witness: Int, item: Item<Int, Int>) -> Bool {
+  claim if succeeds { result }
+
+  merger.declare(witness, item.time)
+  merger.push(item.feed, item.time, item.value) is not :too_far(_)
+}
