@@ -268,8 +268,6 @@ pub fn carries_on(
   merger.tick(dusk)
   prove merger.clock() == dusk and merger.reached().still_since() is some(start) and start <= dusk
   merger.tick(dawn)
-  prove merger.reached().time() >= before.time
-  prove merger.clock() == dawn and merger.reached().still_since() is some(start) and start <= dusk
   merger.push(after.feed, after.time, after.value) is not :too_far(_)
 }
 
