@@ -1,11 +1,11 @@
-// What happens today in cases that the spec leaves open. NOTES.md puts each one to the owner.
+// What the rules in README.md and NOTES.md can cost a caller. The owner has accepted each of these.
 
 import feedmerge { Options }
 import ./helpers { at, clock, drain, merger_of, send }
 
 const options = Options { watermark: :fixed_lag(2s), idle_after: 10s, max_lead: 5s }
 
-test "a timestamp far in the future pauses its feed, and then one quiet spell makes the rest late" {
+test "with no max_jump, a time far in the future pauses its feed, and can make the rest late" {
   var merger = merger_of(["a", "b"], options)
   send(edit merger, "a", 99_000_000_000)
   send(edit merger, "b", 1)
