@@ -13,17 +13,26 @@ fn main() {
     watermark: :learned(Learning { at_least: 2s, at_most: 1m }),
     idle_after: 30s,
     max_lead: 5m,
+    max_jump: 10m,
   }
 
   // Feeds are named by a Text here, and the values are Ints. Join them all before you push.
   var merger = Merger<Text, Int>.new()
   for feed in ["north", "south"] { merger.join(feed, options) }
 
-  arrivals = [("north", 11), ("south", 10), ("north", 10), ("south", 15), ("north", 14), ("south", 3)]
+  // A starting time that you trust gives max_jump something to judge the first item by.
+  merger.declare("north", Moment.from_seconds(0))
+
+  arrivals = [
+    ("north", 11), ("south", 10), ("north", 10), ("north", 99_000_000_000),
+    ("south", 15), ("north", 14), ("south", 3),
+  ]
   for value, (feed, seconds) in arrivals {
     // A live program would leave a feed unread while merger.is_paused(feed).
-    if merger.push(feed, Moment.from_seconds(seconds), value) is :late(item) {
-      Console.print("late: {item.feed} at {item.time.seconds()}")
+    match merger.push(feed, Moment.from_seconds(seconds), value) {
+      :accepted => {}
+      :late(item) => Console.print("late: {item.feed} at {item.time.seconds()}")
+      :too_far(item) => Console.print("too far ahead: {item.feed} at {item.time.seconds()}")
     }
 
     merger.tick(Clock.monotonic())  // Call this on a timer too, for when nothing arrives.
@@ -34,6 +43,7 @@ fn main() {
 }
 ```
 ```text
+too far ahead: north at 99000000000
 north at 10
 south at 10
 north at 11
@@ -50,9 +60,9 @@ A `Merger<Id, T>` holds values of any type T. A feed's Id can be a Text, an Int 
 |-|-|
 | `join(id, options)` | Adds a feed. The combined watermark waits until the feed has passed it. |
 | `leave(id)` | Removes a feed that has ended. Its items still come out in their turn. |
-| `push(id, time, value)` | Returns `:accepted`, or `:late(item)` if the time is before the combined watermark. |
-| `declare(id, time)` | Raises a feed's watermark. It works for any feed, so it's also a heartbeat. |
-| `tick(now)` | Sets aside the feeds that have been silent for too long. It's ignored if an earlier tick had a later time. |
+| `push(id, time, value)` | Returns `:accepted`, or `:late(item)` if the time is before the combined watermark, or `:too_far(item)` if it's further ahead than the feed's `max_jump` allows. |
+| `declare(id, time)` | Raises a feed's watermark. It works for any feed, so it's also a heartbeat. It's always believed. |
+| `tick(now)` | Sets aside the feeds that have been silent for too long, and times the front's standstill (see below). It's ignored if an earlier tick had a later time. |
 | `next()` | Takes the next released item, which has a `feed`, a `time` and a `value`. |
 | `is_paused(id)` | Says whether to stop reading a feed for now. Its pushes are still accepted. |
 | `holdup()` | Names the active feed with the lowest watermark. |
@@ -70,13 +80,29 @@ A `Merger<Id, T>` holds values of any type T. A feed's Id can be a Text, an Int 
 | `watermark: :learned(Learning { at_most: 1m })` | It trails by the worst disorder among the feed's recent items, late ones included, kept between `at_least` (0s by default) and `at_most`. A disorder is remembered for one to two times `window` items (1,000 by default). |
 | `idle_after: 30s` | After this much silence the feed is set aside, until it next pushes or declares. Silence is timed from the first `tick` that finds it, and not while the feed is paused. By default a feed is waited for forever. |
 | `max_lead: 5m` | The feed is paused while its watermark is more than this far past the combined one. So at the start it's paused until every active feed has a watermark. By default it's never paused. |
+| `max_jump: 10m` | An item is handed back if it's more than this far past the front, plus the front's standstill (see below). By default every time is believed. |
 
 A negative duration, a `window` below 1 or an `at_least` above `at_most` is a bug in the caller, and panics.
+
+## Wrong timestamps
+Without a `max_jump`, an item from the year 3000 is believed, and can keep its feed paused. As soon as no other active feed holds the combined watermark back, it can follow, and then everything is late. **So give a `max_jump` to every feed whose times you don't trust,** since one without it can do that to them all.
+
+- The *front* is the latest time that any feed has had accepted or has declared, including feeds that have left. While it's still at `beginning_of_time`, no item is too far ahead.
+- Its *standstill* runs from the first `tick` after it last moved to the latest one. So as long as you tick, live feeds carry on by themselves after a quiet night.
+- An item's *allowance* is its feed's `max_jump` plus the standstill. If it's past the front by more than that, `push` hands it back as `:too_far(item)`. That changes nothing and isn't a sign of life, and you may push the item again later.
+- To confirm a real jump, `declare` a time within `max_jump` of the item, and push it again. A declaration also raises the feed's watermark, so choose a time before which you expect nothing more from that feed.
+
+No rule can always tell a wrong time from a true one. These get through:
+
+| What's believed | What it does | What you can do |
+|-|-|-|
+| A wrong time within the allowance | It moves the front, and true items can be late until they reach it. | Keep `max_jump` close to the longest true step, counting any difference between the feeds' clocks. A standstill widens the allowance, so for a tighter check, compare times with a clock that you trust before you push. |
+| The merge's very first time, far too early | True items come back as too far ahead. | Declare a starting time that you trust before the first push. If it has already happened, declare a true time, and push those items again. |
+| The merge's very first time, far too late | Everything can be late from then on, as without the option. | Declare a starting time that you trust before the first push. If it has already happened, have every feed leave, take the remaining items, and start a new Merger. |
 
 ## Things to know
 - An item is released when the combined watermark is *after* its time, since until then another item could tie with it.
 - When every feed is idle or has left, all the items are released, and the combined watermark moves just past the newest.
-- **Check timestamps that you don't trust before you push them.** One from the year 3000 is believed, and can keep its feed paused. As soon as no other active feed holds the combined watermark back, it can follow, and then everything is late.
 - Nothing limits how many items are held. To keep that low, set `max_lead` and obey `is_paused`. That only looks at watermarks, so a `:declared` feed has to declare as it goes, or it's never paused.
 - **Read the clock as you call `tick`,** and not before a wait. An old reading can cut a feed's timeout short by its age.
 - A feed that you don't read looks silent. If your own loop has been held up, push what has arrived from every feed that isn't paused before you tick.
@@ -85,12 +111,15 @@ A negative duration, a `window` below 1 or an `at_least` above `at_most` is a bu
 ## What's proved
 Of any run of calls (proved.stet):
 - Items come out by time, then by feed, and then in the order they were pushed. Each accepted item has come out once, or is still waiting.
-- The combined watermark is never beyond both the latest time that was declared and one microsecond past the newest item.
+- The combined watermark is never beyond both the latest time that was declared and one microsecond past the newest item that was accepted.
+- An item is too far ahead exactly when the rule above says so, by the front and the standstill that the earlier calls give. Such an item doesn't count as its feed's newest, or as hearing from the feed.
+- An item is never too far ahead just after its time was declared. Nor is it after a quiet spell between two ticks that aren't stale, if it's past the item that was believed before them by no more than the time between them.
 - A feed's watermark is the later of what it has declared and, if it has a lag, its newest item less a lag that its options allow.
 - A feed is idle only if it was given a timeout, and the clock has advanced by that much since the first tick after it was last heard or paused. A later tick that finds that time used up does set it aside. Ticks that go backward don't count.
 
 Of each call:
-- **Items.** An item is handed back, unchanged, exactly when it's behind the combined watermark. `next` returns an item exactly when one that's waiting is before that watermark.
+- **Items.** An item is handed back as late, unchanged, exactly when it's behind the combined watermark. `next` returns an item exactly when one that's waiting is before that watermark.
+- **Jumps.** An item that's too far ahead is handed back unchanged, and leaves the whole Merger just as it was. What's said of a push below is about the other pushes.
 - **The combined watermark** never goes backward, and never moves past an active feed's watermark. If no active feed is holding it, then none is active and every item is released. With none active, it moves only to just past the newest waiting item.
 - **A feed's watermark** never goes backward while the feed is in the merge. A push raises it to the feed's newest item less its lag, and no further, and a declaration to the time declared. Nothing else moves it.
 - **A learned lag** stays within its limits. Within them, it covers an item's disorder for `window` more items, and is no longer than the worst among the last two windows' worth.
@@ -103,7 +132,7 @@ Of each call:
 ### Where the proofs stop
 - They're checked for the types that this package uses. The laws about runs are for Int ids and values, and each call's claims are for Int, Text or both. Other types run the same code, but aren't proved here.
 - They cover calls that return, and rely on the claims of Stet's standard library.
-- They take your timestamps and your clock as given. A stale reading is only recognized if an earlier tick had a later one.
+- They take your declarations, your clock and the timestamps that aren't too far ahead as given. A stale reading is only recognized if an earlier tick had a later one.
 - They say nothing about speed or memory.
 
 ### Checked at run time
@@ -115,4 +144,4 @@ A negative duration, a `window` below 1 or an `at_least` above `at_most` panics 
 - The options' defaults.
 - Which pushes and declarations avoid looking at every feed (tests/scale.tests).
 
-The first two are compared with a slow model (tests/model.tests). It also tries times, lags, leads and timeouts up to the ends of their ranges, and a clock that goes backward.
+The first two are compared with a slow model (tests/model.tests). It also tries times, lags, leads, jumps and timeouts up to the ends of their ranges, and a clock that goes backward.

@@ -58,3 +58,30 @@ test "a feed that's heard from but never advances holds the merge up" {
 
   expect merger.holdup() == "a" and merger.is_paused("b") and drain(edit merger) == ""
 }
+
+const limited = Options { ..options, max_jump: 60s }
+
+test "a wrong time within the allowance is believed, and items are late until they reach it" {
+  var merger = merger_of(["a"], limited)
+  for seconds in [10, 70] { send(edit merger, "a", seconds) }
+  expect merger.push("a", at(each(11, 67)), "") is :late(_)
+  send(edit merger, "a", 68)
+}
+
+test "a first time that's far too early shuts the true ones out, until a declaration" {
+  var merger = merger_of(["a"], limited)
+  send(edit merger, "a", 0)
+  expect merger.push("a", at(1_800_000_000), "") is :too_far(_)
+  merger.declare("a", at(1_799_999_998))
+  send(edit merger, "a", 1_800_000_000)
+}
+
+test "a first time that's far too late makes the rest late, unless a start was declared" {
+  var trusting = merger_of(["a"], limited), started = merger_of(["a"], limited)
+  send(edit trusting, "a", 99_000_000_000)
+  expect trusting.push("a", at(10), "") is :late(_)
+
+  started.declare("a", at(0))
+  expect started.push("a", at(99_000_000_000), "") is :too_far(_)
+  send(edit started, "a", 10)
+}
