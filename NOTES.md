@@ -6,12 +6,15 @@ None.
 ## Rules that must always hold
 1. Items come out in time order. Ties follow the fixed feed order, and then the order in which they were pushed.
 2. No item is lost or repeated. It comes out once, or it's handed back as late or as too far ahead. It's late only if it's behind the released position. It's too far ahead only if the front has moved, and the item is past it by more than its feed's `max_jump` plus the standstill.
-3. An item is released when every active feed has passed it, and no sooner.
-4. The combined watermark never goes backward, whoever joins or wakes up.
-5. A feed is set aside only after it has been silent for its whole timeout, by the readings given to `tick`, and never for being paused.
+3. An item is released when every active feed has passed it, or when `max_wait` or `max_held` calls for it, and no sooner. Only a limit takes the combined watermark past an active feed, and only to one microsecond past the item that calls for it.
+4. The combined watermark never goes backward, whoever joins or wakes up, and however the limits change.
+5. A feed is set aside only after it has been silent for its whole timeout, by the readings given to `tick`, and never for being paused or overtaken. One that a limit resumes has its whole timeout.
 6. Pausing never stalls the merge: the feed that's named as holding things up is free to send.
 7. An item that's handed back as too far ahead leaves no trace: every later answer is what it would have been had the item never been pushed.
 8. A merge in which no feed has a `max_jump` believes every item, and isn't slowed by that option.
+9. After every call, no held item's wait has reached `max_wait`, and at most `max_held` items are held. An item is held from when it's accepted until it's released, whatever has become of its feed. Its wait runs from the first tick after it was accepted to the latest one, counting only the ticks since `max_wait` was last none.
+10. A limit never changes the outcome of the push that sets it off. In every call the other rules act first, and `forced()` counts just the items that a limit then releases.
+11. A merge with no limits isn't slowed by them. With limits, the average cost of a call grows only with the logarithm of the items, even if the caller is slow to take them, and memory doesn't grow with the number of ticks.
 
 ## Other rules
 - A call that's refused changes nothing, and isn't a sign of life from its feed.
@@ -20,5 +23,5 @@ None.
 - It takes two ticks to set a feed aside, even with an `idle_after` of 0s.
 - The released position is the combined watermark, and not the last item that the caller took. So an item can be late even if it would still have fitted after that one.
 - When no feed is active, everything is released, even though an item within its feed's lag can then be late.
-- A feed that joins or wakes behind the others holds them up. One that keeps sending heartbeats or late items and never catches up stalls the merge until the caller removes it.
-- The readings given to `tick` are trusted. After one that's far in the future, no feed is set aside and no standstill grows until the clock gets there.
+- A feed that joins or wakes behind the others holds them up. One that keeps sending heartbeats or late items and never catches up stalls the merge until the caller removes it, or sets a limit.
+- The readings given to `tick` are trusted. After one that's far in the future, no feed is set aside, no standstill grows and no wait starts or grows until the clock gets there. `max_held` still works.
