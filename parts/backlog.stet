@@ -5,7 +5,10 @@ pub data Item<Id: Ordered + Owned, T: Owned> { feed: Id, time: Moment, value: T 
 // `arrival` counts the items that were added before this one.
 pub data Entry<Id: Ordered + Owned, T: Owned> { item: Item<Id, T>, arrival: Int }
 
+// Released items stay in the heap until they're taken, unless a limit needs to count the held ones
+// or find the earliest. Then they move to the queue, which each does at most once.
 pub type Backlog<Id: Ordered + Owned, T: Owned> {
+  queue: Deque<Entry<Id, T>>,
   heap: Heap<Entry<Id, T>>,
   pub readonly arrivals: Int,
 }
@@ -14,11 +17,16 @@ pub type Backlog<Id: Ordered + Owned, T: Owned> {
 pub fn Backlog.new() -> Backlog<Id, T> {
   claim result.entries().size == 0 and result.arrivals == 0
 
-  Backlog { heap: Heap(), arrivals: 0 }
+  Backlog { queue: Deque(), heap: Heap(), arrivals: 0 }
 }
 
-pub fn Backlog.size(self) -> Size { @heap.size }
+pub fn Backlog.size(self) -> Size { @queue.size + @heap.size }
 
+pub fn Backlog.unqueued_count(self) -> Size { @heap.size }
+
+pub fn Backlog.earliest_unqueued(self) -> Moment? { (try @heap.peek()).item.time }
+
+// The item has to be later than those in the queue.
 pub fn Backlog.add(edit self, take item: Item<Id, T>) {
   claim is_permutation(
     @entries(),
@@ -28,6 +36,16 @@ pub fn Backlog.add(edit self, take item: Item<Id, T>) {
 
   @heap.push(Entry { item, arrival: @arrivals }, comes_first)
   @arrivals += 1
+}
+
+// Moves the items before `limit` to the queue, and returns how many it moved.
+pub fn Backlog.queue_before(edit self, limit: Moment) -> Size {
+  before = @heap.size
+  while @heap.peek() is some(first) and first.item.time < limit {
+    @queue.push_back(@heap.pop(comes_first) else never)
+  }
+
+  before - @heap.size
 }
 
 // Removes and returns the first item, if its time is before `limit`.
@@ -46,6 +64,12 @@ pub fn Backlog.take_before(edit self, limit: Moment) -> Item<Id, T>? {
     identical(@entries(), before)
   }
 
+  if @queue.first() is some(queued) {
+    if queued.item.time >= limit { return none }
+    entry = @queue.pop_front() else never
+    return take entry.item
+  }
+
   first = try @heap.peek()
   if first.item.time >= limit { return none }
   entry = @heap.pop(comes_first) else never
@@ -58,7 +82,7 @@ fn comes_first<Id: Ordered + Owned, T: Owned>(a: Entry<Id, T>, b: Entry<Id, T>) 
   a.arrival < b.arrival
 }
 
-pub spec fn Backlog.entries(self) -> [Entry<Id, T>] { @heap.items() }
+pub spec fn Backlog.entries(self) -> [Entry<Id, T>] { @queue.items() + @heap.items() }
 
 pub spec fn are_in_order<Id: Ordered + Owned, T: Owned>(a: Entry<Id, T>, b: Entry<Id, T>) -> Bool {
   (a.item.time, a.item.feed, a.arrival) <= (b.item.time, b.item.feed, b.arrival)

@@ -8,6 +8,16 @@ test "an item at the limit stays" {
   expect backlog.take_before(at(9)) is none
 }
 
+test "the queue comes out first, and the rest can be counted without it" {
+  var backlog = Backlog<Text, Int>.new()
+  for value in [7, 5, 3] { backlog.add(Item { feed: "a", time: at(value), value }) }
+  expect backlog.queue_before(at(5)) == 1 and backlog.queue_before(at(5)) == 0
+  expect backlog.unqueued_count() == 2 and backlog.earliest_unqueued() == at(5)
+  backlog.add(Item { feed: "a", time: at(4), value: 4 })
+  for value in [3, 4, 5, 7] { expect backlog.take_before(at(9))?.value == value }
+  expect backlog.earliest_unqueued() is none
+}
+
 // There are only a few of these, so that ties are common.
 type Few = Int where 0 <= it <= 3
 
@@ -18,6 +28,11 @@ test "items come out as a stable sort by time and feed leaves them" (sent: List<
     backlog.add(item)
     items.push(item)
   }
+
+  // It makes no difference how many of them have been queued.
+  limit = at(each(0..=4))
+  expect backlog.queue_before(limit) == items.count(item => item.time < limit)
+  expect backlog.size() == items.size
 
   for item in items.sorted_by(each => (each.time, each.feed)) {
     expect backlog.take_before(at(4)) == item
