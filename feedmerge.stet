@@ -2,7 +2,8 @@
 //
 // Each feed has a watermark, a time before which nothing more is expected from it. The combined
 // watermark follows the lowest of the active feeds' watermarks, but never goes backward. Items
-// before it are released, and an item that arrives behind it is handed back as late.
+// before it are released, and an item that arrives behind it is handed back as late. Limits on
+// the whole merge can take it past a feed that's behind.
 //
 // A Merger does no input or output and reads no clock. You push items in, and take them out.
 
@@ -12,6 +13,7 @@ import ./parts/backlog
 import ./parts/feed as feeds { Feed }
 import ./parts/front { Front }
 import ./parts/lag
+import ./parts/limiter { Limiter }
 
 // The earliest Moment, which is where every watermark starts.
 pub const beginning_of_time: Moment = feeds.beginning_of_time
@@ -27,6 +29,10 @@ pub type Policy = feeds.Policy
 pub type Learning = lag.Learning
 pub type Span = lag.Span
 pub type Window = lag.Window
+
+// Limits on the whole merge.
+pub type Limits = limiter.Limits
+pub type Count = limiter.Count
 
 // A feed's `state`, `watermark` and `lag`.
 pub type Status = feeds.Status
@@ -67,6 +73,7 @@ pub type Merger<Id: Key + Ordered + Copy + Owned, T: Owned> {
   front: Front,
   // The latest reading of the clock that `tick` has been given.
   latest_tick: MonotonicTime,
+  limiter: Limiter,
 }
   claim every id, feed in @feeds { @max_jumps.get(id) == feed.options.max_jump }
   claim every id, _ in @max_jumps { @feeds.has(id) }
@@ -172,6 +179,7 @@ pub fn Merger.new() -> Merger<Id, T> {
     watermark: beginning_of_time,
     front: Front.new(),
     latest_tick: MonotonicTime.distant_past(),
+    limiter: Limiter.new(),
   }
 }
 
@@ -207,7 +215,8 @@ pub fn Merger.leave(edit self, id: Id) fails Refusal {
 
 // Takes in an item, or hands it back if its time is before the combined watermark, or further ahead
 // than its feed's `max_jump` allows. A late item still counts toward its feed's learned lag. One
-// that's too far ahead changes nothing, and may be pushed again later.
+// that's too far ahead changes nothing, and may be pushed again later. One that's accepted
+// can set off `max_held`, which may release it at once.
 pub fn Merger.push(edit self, id: Id, time: Moment, take value: T) -> Outcome<Id, T> fails Refusal {
   spec pushed = Item<Id, T> { feed: id, time, value: old value }
   spec arrival = (old self).accepted_count()
@@ -298,6 +307,7 @@ pub fn Merger.push(edit self, id: Id, time: Moment, take value: T) -> Outcome<Id
     advance(edit @watermark, @feeds, @front.past_newest)
   }
 
+  @limiter.enforce_max_held(edit @watermark, edit @backlog)
   outcome
 }
 
@@ -364,6 +374,12 @@ pub fn Merger.tick(edit self, now: MonotonicTime) {
   advance(edit @watermark, @feeds, @front.past_newest)
 }
 
+// Replaces the limits, which take effect at once. Loosening one takes nothing back.
+pub fn Merger.set_limits(edit self, limits: Limits) {
+  @limiter.set(limits)
+  @limiter.enforce_max_held(edit @watermark, edit @backlog)
+}
+
 // Removes and returns the next released item, or returns none if no more are released yet.
 pub fn Merger.next(edit self) -> Item<Id, T>? {
   spec before = (old self).waiting()
@@ -391,6 +407,9 @@ pub fn Merger.size(self) -> Size {
 
   @backlog.size()
 }
+
+// How many items a limit has released since the merge began.
+pub fn Merger.forced(self) -> Int { @limiter.forced }
 
 // Returns the feeds that have joined and not left, in the feed order.
 pub fn Merger.feed_ids(self) -> List<Id> {

@@ -1,6 +1,6 @@
 // Compares a Merger with a slow model, which remembers everything and counts time in microseconds.
 
-import feedmerge { Item, Learning, Merger, Options, Policy, State }
+import feedmerge { Item, Learning, Limits, Merger, Options, Policy, State }
 import random
 
 // The ends of the range of Moments, and the longest Duration. The model's own sums aren't clamped.
@@ -15,6 +15,8 @@ type Span = Int where 0 <= it <= longest
 type Window = Int where it >= 1
 type Kind = declared | fixed(Span) | learned(Span, Span, Window)
 data Setup { kind: Kind, idle_after: Span?, max_lead: Span?, max_jump: Span? }
+type Count = Int where it >= 0
+data Bounds { max_held: Count? = none }
 
 // A tick moves the clock by some amount, which may be negative.
 type Step =
@@ -23,6 +25,7 @@ type Step =
   | push(Place, Time)
   | declare(Place, Time)
   | tick(Int)
+  | set_limits(Bounds)
   | next
 
 data ModelFeed<Id: Key + Ordered + Copy + Owned> {
@@ -66,11 +69,13 @@ fn ModelFeed.state(self, combined: Int) -> State {
 
 data Model<Id: Key + Ordered + Copy + Owned> {
   feeds: List<ModelFeed<Id>> = [],
-  held: List<Item<Id, Int>> = [],
+  untaken: List<Item<Id, Int>> = [],
   combined: Int = earliest,
   ticks: List<Int> = [],
   // Each time that was accepted or declared, and how many ticks came before it.
   reached: List<(Int, Size)> = [],
+  bounds: Bounds = Bounds {},
+  forced: Int = 0,
 }
 
 fn Model.is_too_far(self, id: Id, time: Int) -> Bool {
@@ -92,8 +97,21 @@ fn Model.settle(edit self) {
   if @slowest() is some((watermark, _)) {
     @combined = max(@combined, watermark)
   } else {
-    for item in @held { @combined = max(@combined, item.time.micros() + 1) }
+    for item in @untaken { @combined = max(@combined, item.time.micros() + 1) }
   }
+}
+
+fn Model.held_times(self) -> List<Int> {
+  @untaken.map(item => item.time.micros()).filter(time => time >= @combined)
+}
+
+fn Model.enforce_limits(edit self) {
+  held_before = @held_times().size
+  while @bounds.max_held is some(most) and @held_times().size > most {
+    @combined = (@held_times().min() else panic("an item is held")) + 1
+  }
+
+  @forced += held_before - @held_times().size
 }
 
 fn moment(micros: Int) -> Moment { Moment.epoch() + micros * 1us }
@@ -121,6 +139,8 @@ data Both<Id: Key + Ordered + Copy + Owned> {
   pushes: Int = 0,
   // Whether the feeds of a random run may have a `max_jump`.
   limits_jumps: Bool = false,
+  // Whether a random run sets limits on the whole merge, between its other steps.
+  sets_limits: Bool = false,
 }
 
 fn Both.join(edit self, id: Id, setup: Setup) {
@@ -167,7 +187,7 @@ fn Both.push(edit self, id: Id, time: Int) {
     expect @merger.push(id, item.time, item.value) == :late(item)
   } else {
     expect @merger.push(id, item.time, item.value) == :accepted
-    @model.held.push(item)
+    @model.untaken.push(item)
     @model.reached.push((time, @model.ticks.size))
   }
 }
@@ -194,10 +214,15 @@ fn Both.tick(edit self, elapsed: Int) {
   }
 }
 
+fn Both.set_limits(edit self, bounds: Bounds) {
+  @merger.set_limits(Limits { max_held: bounds.max_held })
+  @model.bounds = bounds
+}
+
 fn Both.next(edit self) {
-  @model.held.sort_by(item => (item.time, item.feed))
-  if @model.held.first() is some(first) and first.time.micros() < @model.combined {
-    expect @merger.next() == @model.held.remove(0)
+  @model.untaken.sort_by(item => (item.time, item.feed))
+  if @model.untaken.first() is some(first) and first.time.micros() < @model.combined {
+    expect @merger.next() == @model.untaken.remove(0)
   } else {
     expect @merger.next() is none
   }
@@ -210,12 +235,15 @@ fn Both.run(edit self, step: Step) {
     :push(place, time) => @push(@ids[place], time)
     :declare(place, time) => @declare(@ids[place], time)
     :tick(elapsed) => @tick(elapsed)
+    :set_limits(bounds) => @set_limits(bounds)
     :next => @next()
   }
 
   @model.settle()
+  @model.enforce_limits()
+  expect @merger.forced() == @model.forced
   expect @merger.watermark.micros() == @model.combined
-  expect @merger.size() == @model.held.size
+  expect @merger.size() == @model.untaken.size
   expect @merger.holdup() == @model.slowest().map(((_, id)) => id)
   expect @merger.feed_ids() == @model.feeds.map(feed => feed.id).sorted()
   for feed in @model.feeds {
@@ -249,8 +277,13 @@ fn Both.random_setup(self, edit rng: random.Rng, spans: [Int]) -> Setup {
   }
 }
 
+fn random_bounds(edit rng: random.Rng) -> Bounds {
+  Bounds { max_held: if rng.below(2) == 0 { none } else { rng.below(6) } }
+}
+
 // Takes one step. A feed that joins gets durations that are close to the `spans`.
 fn Both.run_random(edit self, edit rng: random.Rng, time: Int, elapsed: Int, spans: [Int]) {
+  if @sets_limits and rng.below(15) == 0 { @run(:set_limits(random_bounds(edit rng))) }
   place = rng.below(3)
   @run(match rng.below(40) {
     0 => :leave(place)
@@ -267,6 +300,7 @@ fn Both.run_random(edit self, edit rng: random.Rng, time: Int, elapsed: Int, spa
 // Small numbers make ties, and hits on a limit, common.
 fn long_run<Id: Key + Ordered + Copy + Owned>(ids: [Id], start: Int, seed: u64) {
   var both = Both<Id> { ids: copy ids, merger: Merger.new(), limits_jumps: each(false, true) }
+  both.sets_limits = each(false, true)
   var rng = random.new(seed)
   for round in 0..300 {
     time = min(start + round / 3 + rng.below(8), latest)
@@ -297,6 +331,7 @@ test "long runs with compound ids give what the model does" (seed: u64) {
 test "runs across the whole range of times give what the model does" (seed: u64) {
   spans = [0, longest / 2, longest]
   var both = Both<Int> { ids: [0, 1, 2], merger: Merger.new(), limits_jumps: each(false, true) }
+  both.sets_limits = each(false, true)
   var rng = random.new(seed)
   for place in 0..3 { both.run(:join(place, both.random_setup(edit rng, spans))) }
   for round in 0..90 {
