@@ -336,8 +336,8 @@ pub fn Merger.declare(edit self, id: Id, watermark: Moment) fails Refusal {
 
 // Sets aside each feed that has been silent for its `idle_after`, until it next pushes or declares.
 // Call this regularly, since a silence is timed from the first tick after the feed was last heard.
-// Ticks also time the standstill that's added to a `max_jump`. A tick whose time is before an
-// earlier tick's is ignored.
+// Ticks also time the standstill that's added to a `max_jump`, and the waits that `max_wait`
+// limits. A tick whose time is before an earlier tick's is ignored.
 pub fn Merger.tick(edit self, now: MonotonicTime) {
   claim @latest_tick == max(old @latest_tick, now)
   claim if now >= old @latest_tick {
@@ -372,11 +372,16 @@ pub fn Merger.tick(edit self, now: MonotonicTime) {
 
   for _, edit feed in @feeds { feed.tick(now, @watermark) }
   advance(edit @watermark, @feeds, @front.past_newest)
+
+  @limiter.tick(now, @front.past_newest)
+  @limiter.enforce_max_wait(edit @watermark, edit @backlog, now)
 }
 
-// Replaces the limits, which take effect at once. Loosening one takes nothing back.
+// Replaces both limits, which take effect at once. Loosening one takes nothing back. Changing
+// `max_wait` keeps the waits so far, and removing it forgets them.
 pub fn Merger.set_limits(edit self, limits: Limits) {
   @limiter.set(limits)
+  @limiter.enforce_max_wait(edit @watermark, edit @backlog, @latest_tick)
   @limiter.enforce_max_held(edit @watermark, edit @backlog)
 }
 

@@ -16,7 +16,7 @@ type Window = Int where it >= 1
 type Kind = declared | fixed(Span) | learned(Span, Span, Window)
 data Setup { kind: Kind, idle_after: Span?, max_lead: Span?, max_jump: Span? }
 type Count = Int where it >= 0
-data Bounds { max_held: Count? = none }
+data Bounds { max_wait: Span? = none, max_held: Count? = none }
 
 // A tick moves the clock by some amount, which may be negative.
 type Step =
@@ -75,6 +75,8 @@ data Model<Id: Key + Ordered + Copy + Owned> {
   // Each time that was accepted or declared, and how many ticks came before it.
   reached: List<(Int, Size)> = [],
   bounds: Bounds = Bounds {},
+  // When each item's wait started, by the item's value.
+  wait_starts: Map<Int, Int> = Map(),
   forced: Int = 0,
 }
 
@@ -107,6 +109,13 @@ fn Model.held_times(self) -> List<Int> {
 
 fn Model.enforce_limits(edit self) {
   held_before = @held_times().size
+  for item in @untaken {
+    start = @wait_starts.get(item.value) else continue
+    if @bounds.max_wait is some(most) and @ticks[@ticks.size - 1] - start >= most {
+      @combined = max(@combined, item.time.micros() + 1)
+    }
+  }
+
   while @bounds.max_held is some(most) and @held_times().size > most {
     @combined = (@held_times().min() else panic("an item is held")) + 1
   }
@@ -212,11 +221,19 @@ fn Both.tick(edit self, elapsed: Int) {
   for edit feed in @model.feeds {
     if feed.state(@model.combined) is not :paused { feed.silent_ticks.push(@now) }
   }
+
+  if @model.bounds.max_wait is none { return }
+  for item in @model.untaken {
+    if not @model.wait_starts.has(item.value) { @model.wait_starts[item.value] = @now }
+  }
 }
 
 fn Both.set_limits(edit self, bounds: Bounds) {
-  @merger.set_limits(Limits { max_held: bounds.max_held })
+  var limits = Limits { max_held: bounds.max_held }
+  if bounds.max_wait is some(micros) { limits.max_wait = micros * 1us }
+  @merger.set_limits(limits)
   @model.bounds = bounds
+  if bounds.max_wait is none { @model.wait_starts.clear() }
 }
 
 fn Both.next(edit self) {
@@ -277,13 +294,16 @@ fn Both.random_setup(self, edit rng: random.Rng, spans: [Int]) -> Setup {
   }
 }
 
-fn random_bounds(edit rng: random.Rng) -> Bounds {
-  Bounds { max_held: if rng.below(2) == 0 { none } else { rng.below(6) } }
+fn random_bounds(edit rng: random.Rng, spans: [Int]) -> Bounds {
+  Bounds {
+    max_wait: if rng.below(3) == 0 { none } else { near(edit rng, spans, 0, longest) },
+    max_held: if rng.below(2) == 0 { none } else { rng.below(6) },
+  }
 }
 
 // Takes one step. A feed that joins gets durations that are close to the `spans`.
 fn Both.run_random(edit self, edit rng: random.Rng, time: Int, elapsed: Int, spans: [Int]) {
-  if @sets_limits and rng.below(15) == 0 { @run(:set_limits(random_bounds(edit rng))) }
+  if @sets_limits and rng.below(15) == 0 { @run(:set_limits(random_bounds(edit rng, spans))) }
   place = rng.below(3)
   @run(match rng.below(40) {
     0 => :leave(place)
