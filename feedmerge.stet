@@ -70,6 +70,8 @@ pub type Merger<Id: Key + Ordered + Copy + Owned, T: Owned> {
   // The combined watermark. Everything before it has been released, so once `next` returns none,
   // no earlier item will ever come out.
   pub readonly watermark: Moment,
+  // The feed that was last found furthest behind the combined watermark, to save looking again.
+  straggler: Id?,
   front: Front,
   // The latest reading of the clock that `tick` has been given.
   latest_tick: MonotonicTime,
@@ -177,6 +179,7 @@ pub fn Merger.new() -> Merger<Id, T> {
     max_jumps: Map(),
     backlog: backlog.Backlog.new(),
     watermark: beginning_of_time,
+    straggler: none,
     front: Front.new(),
     latest_tick: MonotonicTime.distant_past(),
     limiter: Limiter.new(),
@@ -210,7 +213,7 @@ pub fn Merger.leave(edit self, id: Id) fails Refusal {
 
   if @feeds.swap_remove(id) is none { fail :unknown_feed }
   _ = @max_jumps.swap_remove(id)
-  advance(edit @watermark, @feeds, @front.past_newest)
+  advance(edit @watermark, edit @straggler, @feeds, @front.past_newest)
 }
 
 // Takes in an item, or hands it back if its time is before the combined watermark, or further ahead
@@ -304,7 +307,7 @@ pub fn Merger.push(edit self, id: Id, time: Moment, take value: T) -> Outcome<Id
   // A feed that was ahead held nothing back, and one that isn't ahead now is holding the combined
   // watermark where it is. Either way, the others needn't be looked at.
   if not was_ahead and feed.is_ahead_of(@watermark) {
-    advance(edit @watermark, @feeds, @front.past_newest)
+    advance(edit @watermark, edit @straggler, @feeds, @front.past_newest)
   }
 
   @limiter.enforce_max_held(edit @watermark, edit @backlog)
@@ -330,7 +333,7 @@ pub fn Merger.declare(edit self, id: Id, watermark: Moment) fails Refusal {
   feed.declare(watermark)
   @front.declare(watermark)
   if not was_ahead and feed.is_ahead_of(@watermark) {
-    advance(edit @watermark, @feeds, @front.past_newest)
+    advance(edit @watermark, edit @straggler, @feeds, @front.past_newest)
   }
 }
 
@@ -371,7 +374,7 @@ pub fn Merger.tick(edit self, now: MonotonicTime) {
   @front.tick(now)
 
   for _, edit feed in @feeds { feed.tick(now, @watermark) }
-  advance(edit @watermark, @feeds, @front.past_newest)
+  advance(edit @watermark, edit @straggler, @feeds, @front.past_newest)
 
   @limiter.tick(now, @front.past_newest)
   @limiter.enforce_max_wait(edit @watermark, edit @backlog, now)
@@ -472,8 +475,27 @@ pub fn Merger.holdup(self) -> Id? {
 
 // Moves the combined watermark as far as the active feeds allow. If there are none, there's nothing
 // to wait for, and it moves just far enough to release every item.
-fn advance<Id: Key>(edit watermark: Moment, all: Map<Id, Feed>, past_newest: Moment) {
-  watermark = max(watermark, lowest_watermark(all) else past_newest)
+fn advance<Id: Key + Copy + Owned>(
+  edit watermark: Moment,
+  edit straggler: Id?,
+  all: Map<Id, Feed>,
+  past_newest: Moment,
+) {
+  // A limit can overtake a feed between its pushes, and then each push gets past the combined
+  // watermark again. While the straggler is still behind, that can't move it.
+  if straggler is some(id) and all.get(id) is some(feed) and feed.is_behind(watermark) { return }
+
+  lowest = lowest_watermark(all) else past_newest
+  straggler = if lowest < watermark { active_feed_at(all, lowest) } else { none }
+  watermark = max(watermark, lowest)
+}
+
+fn active_feed_at<Id: Key + Copy + Owned>(all: Map<Id, Feed>, watermark: Moment) -> Id? {
+  for id, feed in all {
+    if feed.is_active() and feed.watermark == watermark { return id }
+  }
+
+  none
 }
 
 // Returns the lowest of the active feeds' watermarks.

@@ -75,6 +75,8 @@ pub fn Feed.is_active(self) -> Bool {
 // Whether the feed is active and past the combined watermark, so that it holds nothing back.
 pub fn Feed.is_ahead_of(self, combined: Moment) -> Bool { @is_active() and @watermark > combined }
 
+pub fn Feed.is_behind(self, combined: Moment) -> Bool { @is_active() and @watermark < combined }
+
 pub fn Feed.is_paused(self, combined: Moment) -> Bool {
   @is_active() and @max_lead is some(limit) and @watermark - combined > limit
 }

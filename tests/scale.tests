@@ -1,9 +1,11 @@
-// Each run takes under a second. If its calls looked at every feed, it would run out of time.
+// Each run takes under a second. If its calls looked at every feed, or at every item, it would run
+// out of time.
 
-import feedmerge { Learning, Merger, Options, Policy }
+import feedmerge { Learning, Limits, Merger, Options, Policy }
 import ./helpers { at, clock }
 
 const feed_count = 50_000
+const item_count = 100_000
 
 test "pushes and heartbeats stay cheap while many feeds share the lowest watermark" {
   options = Options { watermark: each(Policy.declared, :fixed_lag(5s)) }
@@ -54,4 +56,47 @@ test "any call is cheap if its feed was already ahead" {
   call = each(Call.all)
   for _ in 0..feed_count { call.make(edit merger, 0) }
   expect merger.watermark == at(0) and merger.holdup() == 1
+}
+
+test "a feed that a limit keeps overtaking stays cheap, while another is further behind" {
+  var merger = Merger<Int, Int>.new()
+  for id in 0..feed_count { merger.join(id) }
+  merger.set_limits(Limits { max_held: 0 })
+  for seconds in 0..item_count {
+    merger.declare(1, at(seconds))
+    expect merger.push(1, at(seconds), 0) is :accepted
+  }
+
+  expect merger.forced() == item_count and merger.holdup() == 0
+}
+
+test "limits stay cheap when nothing is taken, even if they're loosened and tightened" {
+  half = item_count / 2
+  limits = each(Limits { max_held: half }, Limits { max_wait: half * 1s })
+  toggles = each(false, true)
+  var merger = Merger<Int, Int>.new()
+  merger.join(0)
+  for seconds in 0..item_count {
+    if toggles {
+      merger.set_limits(Limits { max_wait: limits.max_wait.map(_ => 1000h) })
+    }
+
+    merger.set_limits(limits)
+    expect merger.push(0, at(seconds), 0) is :accepted
+    merger.tick(clock(seconds))
+  }
+
+  expect merger.forced() == half and merger.size() == item_count
+}
+
+test "removing max_wait and setting it again stays cheap while many items are held" {
+  var merger = Merger<Int, Int>.new()
+  merger.join(0)
+  for seconds in 0..item_count {
+    for limits in [Limits {}, Limits { max_wait: 1s }] { merger.set_limits(limits) }
+    expect merger.push(0, at(seconds), 0) is :accepted
+    merger.tick(clock(seconds))
+  }
+
+  expect merger.forced() == 0
 }
