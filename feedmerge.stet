@@ -220,7 +220,8 @@ pub fn Merger.leave(edit self, id: Id) fails Refusal {
 // than its feed's `max_jump` allows. A late item still counts toward its feed's learned lag. One
 // that's too far ahead changes nothing, and may be pushed again later. One that's accepted
 // can set off `max_held`, which may release it at once.
-pub fn Merger.push(edit self, id: Id, time: Moment, take value: T) -> Outcome<Id, T> fails Refusal {
+pub inline fn Merger.push(edit self, id: Id, time: Moment, take value: T) -> Outcome<Id, T>
+    fails Refusal {
   spec pushed = Item<Id, T> { feed: id, time, value: old value }
   spec arrival = (old self).accepted_count()
 
@@ -475,7 +476,10 @@ pub fn Merger.holdup(self) -> Id? {
 
 // Moves the combined watermark as far as the active feeds allow. If there are none, there's nothing
 // to wait for, and it moves just far enough to release every item.
-fn advance<Id: Key + Copy + Owned>(
+//
+// This, `push` and `enforce_max_held` are inline so that the limits don't slow a merge without
+// them.
+inline fn advance<Id: Key + Copy + Owned>(
   edit watermark: Moment,
   edit straggler: Id?,
   all: Map<Id, Feed>,
@@ -483,11 +487,13 @@ fn advance<Id: Key + Copy + Owned>(
 ) {
   // A limit can overtake a feed between its pushes, and then each push gets past the combined
   // watermark again. While the straggler is still behind, that can't move it.
-  if straggler is some(id) and all.get(id) is some(feed) and feed.is_behind(watermark) { return }
+  if straggler is some(id) {
+    if all.get(id) is some(feed) and feed.is_behind(watermark) { return }
+    straggler = none
+  }
 
   lowest = lowest_watermark(all) else past_newest
-  straggler = if lowest < watermark { active_feed_at(all, lowest) } else { none }
-  watermark = max(watermark, lowest)
+  if lowest < watermark { straggler = active_feed_at(all, lowest) } else { watermark = lowest }
 }
 
 fn active_feed_at<Id: Key + Copy + Owned>(all: Map<Id, Feed>, watermark: Moment) -> Id? {

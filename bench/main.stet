@@ -1,6 +1,6 @@
 // Times ten million items through a merge, with few feeds and with many.
 
-import feedmerge { Learning, Merger, Options }
+import feedmerge { Learning, Limits, Merger, Options }
 import random
 
 const item_count = 10_000_000
@@ -33,8 +33,27 @@ fn measure(feed_count: Int, disorder: Int) {
   )
 }
 
+// One feed never sends, so the limits release everything, and nothing is taken.
+fn measure_held_up(name: Str, feed_count: Int, limits: Limits) {
+  var merger = Merger<Int, Int>.new(), rng = random.new(1)
+  for id in 0..=feed_count { merger.join(id, Options { watermark: :fixed_lag(10us) }) }
+  merger.set_limits(limits)
+
+  start = Clock.monotonic()
+  for n in 0..item_count {
+    time = Moment.epoch() + (n - rng.below(10)) * 1us
+    if merger.push(rng.below(feed_count), time, n) is not :accepted { panic("no item is late") }
+    if n % 1000 == 0 { merger.tick(start + n * 1us) }
+  }
+
+  nanoseconds = (Clock.monotonic() - start).micros() * 1000 / item_count
+  Console.print("{feed_count} feeds, {name}: {nanoseconds} ns an item, {merger.forced()} forced")
+}
+
 fn main() {
   for feed_count in [8, 1000] {
     for disorder in [0, 1000, 1_000_000] { measure(feed_count, disorder) }
+    measure_held_up("max_held 1000", feed_count, Limits { max_held: 1000 })
+    measure_held_up("max_wait 1ms", feed_count, Limits { max_wait: 1ms })
   }
 }

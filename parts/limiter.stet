@@ -61,7 +61,7 @@ pub fn Limiter.enforce_max_wait<Id: Ordered + Owned, T: Owned>(
 }
 
 // Releases the earliest held items, and any that tie with them, until at most `max_held` are left.
-pub fn Limiter.enforce_max_held<Id: Ordered + Owned, T: Owned>(
+pub inline fn Limiter.enforce_max_held<Id: Ordered + Owned, T: Owned>(
   edit self,
   edit watermark: Moment,
   edit backlog: Backlog<Id, T>,
