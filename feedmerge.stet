@@ -85,15 +85,33 @@ pub type Merger<Id: Key + Ordered + Copy + Owned, T: Owned> {
   claim @front.past_newest <= @watermark
     or any entry in @waiting() { entry.item.time + 1us == @front.past_newest }
 
-  // The combined watermark never goes backward, and never moves past an active feed.
+  // The combined watermark never goes backward, and only moves past an active feed to release an
+  // item that has waited too long, or that's one too many.
   claim every pub method {
-    @watermark == old @watermark
-      or @watermark > old @watermark and every _, feed in @feeds {
-        if feed.is_active() { feed.watermark >= @watermark }
+    @watermark >= old @watermark
+      and if @watermark > @unforced(old @watermark) {
+        @limiter.is_past_overdue(@watermark, @backlog, @latest_tick)
+          or @limiter.is_past_excess(@watermark, @backlog)
       }
   }
 
-  // With no feed active, it moves no further than just past an item that's waiting.
+  // No held item's wait has reached `max_wait`, and at most `max_held` items are held.
+  claim @limiter.is_none_overdue(@watermark, @backlog, @latest_tick)
+  claim not @limiter.is_too_many(@count_from(@watermark))
+
+  // The items that a call releases beyond those that the feeds allow are counted as forced.
+  claim every pub method {
+    @limiter.forced - old @limiter.forced
+      == @count_from(@unforced(old @watermark)) - @count_from(@watermark)
+  }
+
+  // Only `set_limits` changes the limits, and only that and `tick` start or forget a wait.
+  claim every pub method except [set_limits] { @limiter.limits == old @limiter.limits }
+  claim every pub method except [set_limits, tick] { @limiter.starts == old @limiter.starts }
+  claim @limiter.is_in_step(@backlog, @watermark, @latest_tick)
+
+  // With no feed active, the combined watermark moves no further than just past an item that's
+  // waiting.
   claim every pub method {
     if @watermark > old @watermark and every _, feed in @feeds { not feed.is_active() } {
       any entry in @waiting() { entry.item.time + 1us == @watermark }
@@ -165,7 +183,8 @@ pub type Merger<Id: Key + Ordered + Copy + Owned, T: Owned> {
 
   // Only `push` and `next` change which items are waiting.
   claim every pub method except [push, next] {
-    identical(@waiting(), (old self).waiting()) and @accepted_count() == (old self).accepted_count()
+    is_permutation(@waiting(), (old self).waiting())
+      and @accepted_count() == (old self).accepted_count()
   }
 
 pub fn Merger.new() -> Merger<Id, T> {
@@ -173,6 +192,7 @@ pub fn Merger.new() -> Merger<Id, T> {
   claim result.feeds.size == 0 and result.watermark == beginning_of_time
   claim result.latest_tick == MonotonicTime.distant_past()
   claim result.front.time() == beginning_of_time and result.front.still_since() is none
+  claim result.limiter.limits == Limits { max_wait: none, max_held: none } and result.forced() == 0
 
   Merger {
     feeds: Map(),
@@ -258,7 +278,7 @@ pub inline fn Merger.push(edit self, id: Id, time: Moment, take value: T) -> Out
     is_permutation(@waiting(), (old self).waiting() + [Entry { item: pushed, arrival }])
       and @accepted_count() == arrival + 1
   } else {
-    identical(@waiting(), (old self).waiting()) and @accepted_count() == arrival
+    is_permutation(@waiting(), (old self).waiting()) and @accepted_count() == arrival
   }
 
   // The sender's watermark rises to its newest item less its lag, and no further.
@@ -311,7 +331,11 @@ pub inline fn Merger.push(edit self, id: Id, time: Moment, take value: T) -> Out
     advance(edit @watermark, edit @straggler, @feeds, @front.past_newest)
   }
 
+  prove every entry in @backlog.entries() { entry.item.time < @front.past_newest }
+  prove @limiter.is_in_step(@backlog, @watermark, @latest_tick)
+  prove @limiter.is_none_overdue(@watermark, @backlog, @latest_tick)
   @limiter.enforce_max_held(edit @watermark, edit @backlog)
+  prove every entry in @backlog.entries() { entry.item.time < @front.past_newest }
   outcome
 }
 
@@ -349,6 +373,11 @@ pub fn Merger.tick(edit self, now: MonotonicTime) {
       and @front.still_since() == ((old @front).still_since() else now)
   }
 
+  // It starts the wait of each item that has none, if there's a `max_wait`.
+  claim if now >= old @latest_tick {
+    @limiter.has_started_waits(old @limiter.starts, @accepted_count(), now)
+  }
+
   claim if now < old @latest_tick {
     identical(self, old self)
   } else {
@@ -376,14 +405,18 @@ pub fn Merger.tick(edit self, now: MonotonicTime) {
 
   for _, edit feed in @feeds { feed.tick(now, @watermark) }
   advance(edit @watermark, edit @straggler, @feeds, @front.past_newest)
-
-  @limiter.tick(now, @front.past_newest)
-  @limiter.enforce_max_wait(edit @watermark, edit @backlog, now)
+  spec backlog_before = @backlog
+  @limiter.tick(edit @watermark, edit @backlog, @front.past_newest, now)
+  prove @backlog.count_from(old @watermark) == backlog_before.count_from(old @watermark)
+  prove @backlog.count_from(@watermark) <= @backlog.count_from(old @watermark)
 }
 
 // Replaces both limits, which take effect at once. Loosening one takes nothing back. Changing
 // `max_wait` keeps the waits so far, and removing it forgets them.
 pub fn Merger.set_limits(edit self, limits: Limits) {
+  claim @limiter.limits == limits and identical(@feeds, old @feeds)
+  claim @limiter.starts == if limits.max_wait is none { [] } else { old @limiter.starts }
+
   @limiter.set(limits)
   @limiter.enforce_max_wait(edit @watermark, edit @backlog, @latest_tick)
   @limiter.enforce_max_held(edit @watermark, edit @backlog)
@@ -407,7 +440,10 @@ pub fn Merger.next(edit self) -> Item<Id, T>? {
   claim @watermark == old @watermark and @accepted_count() == (old self).accepted_count()
   claim identical(@feeds, old @feeds)
 
-  @backlog.take_before(@watermark)
+  first = @backlog.take_before(@watermark)
+  spec taken = if first is none { [] } else { [before[0]] }
+  proof limiter.stays_in_step(@limiter, old @backlog, @backlog, taken, @watermark)
+  first
 }
 
 // How many items have been accepted and not yet taken by `next`.
@@ -485,6 +521,8 @@ inline fn advance<Id: Key + Copy + Owned>(
   all: Map<Id, Feed>,
   past_newest: Moment,
 ) {
+  claim watermark == max(old watermark, lowest_watermark(all) else past_newest)
+
   // A limit can overtake a feed between its pushes, and then each push gets past the combined
   // watermark again. While the straggler is still behind, that can't move it.
   if straggler is some(id) {
@@ -538,6 +576,16 @@ internal spec fn Merger.members(self) -> Map<Id, Feed> { @feeds }
 internal spec fn Merger.clock(self) -> MonotonicTime { @latest_tick }
 
 internal spec fn Merger.reached(self) -> Front { @front }
+
+internal spec fn Merger.limits(self) -> Limits { @limiter.limits }
+
+// How many waiting items have this time or a later one.
+internal spec fn Merger.count_from(self, time: Moment) -> Int { @backlog.count_from(time) }
+
+// Where a combined watermark would go if there were no limits.
+spec fn Merger.unforced(self, before: Moment) -> Moment {
+  max(before, lowest_watermark(@feeds) else @front.past_newest)
+}
 
 // The rule for jumps, in terms of the limit that the caller gave. Its sum is exact, not clamped.
 spec fn is_too_far(time: Moment, feed: Feed, front: Front, clock: MonotonicTime) -> Bool {

@@ -1,7 +1,7 @@
 // Laws about whole runs of a merge. This file is only here for its proofs, and the package's users
 // can't import it.
 
-import ./feedmerge { Item, Merger, Options, Status, beginning_of_time }
+import ./feedmerge { Item, Limits, Merger, Options, Status, beginning_of_time }
 
 pub type Step =
   | join(Int, Options)
@@ -9,6 +9,7 @@ pub type Step =
   | push(Int, Moment)
   | declare(Int, Moment)
   | tick(MonotonicTime)
+  | set_limits(Limits)
   | next
 
 // The accepted items have the values 0, 1, 2 and so on, so that a law can tell them apart.
@@ -44,6 +45,7 @@ fn take_step(edit state: Run, step: Step) {
     }
     :declare(id, time) => state.merger.declare(id, time)
     :tick(now) => state.merger.tick(now)
+    :set_limits(limits) => state.merger.set_limits(limits)
     :next => if state.merger.next() is some(item) { state.taken.push(item) }
   }
 }
@@ -176,6 +178,7 @@ fn watch_step(edit state: Watch, watched: Int, step: Step) {
       state.merger.tick(now)
       state.clock = max(state.clock, now)
     }
+    :set_limits(limits) => state.merger.set_limits(limits)
     :next => _ = state.merger.next()
   }
 }

@@ -13,6 +13,8 @@ pub type Backlog<Id: Ordered + Owned, T: Owned> {
   pub readonly arrivals: Int,
 }
   claim is_heap(@heap.items(), comes_first)
+  claim is_sorted_queue(@queue.items(), @heap.items())
+  claim @arrivals >= 0 and every entry in @entries() { 0 <= entry.arrival < @arrivals }
 
 pub fn Backlog.new() -> Backlog<Id, T> {
   claim result.entries().size == 0 and result.arrivals == 0
@@ -24,10 +26,20 @@ pub fn Backlog.size(self) -> Size { @queue.size + @heap.size }
 
 pub fn Backlog.unqueued_count(self) -> Size { @heap.size }
 
-pub fn Backlog.earliest_unqueued(self) -> Moment? { (try @heap.peek()).item.time }
+pub fn Backlog.earliest_unqueued(self) -> Moment? {
+  claim (result is none) == (@unqueued_count() == 0)
+  claim if result is some(time) {
+    (if @is_queue_before(time) { @count_from(time) == @unqueued_count() })
+      and any entry in @unqueued() { entry.item.time == time }
+  }
 
-// The item has to be later than those in the queue.
+  proof heap_root_is_minimum(@heap.items(), comes_first)
+  (try @heap.peek()).item.time
+}
+
 pub fn Backlog.add(edit self, take item: Item<Id, T>) {
+  proved require @is_queue_before(item.time)
+  claim identical(@queued(), (old self).queued())
   claim is_permutation(
     @entries(),
     (old self).entries() + [Entry { item: old item, arrival: old @arrivals }],
@@ -40,11 +52,26 @@ pub fn Backlog.add(edit self, take item: Item<Id, T>) {
 
 // Moves the items before `limit` to the queue, and returns how many it moved.
 pub fn Backlog.queue_before(edit self, limit: Moment) -> Size {
+  proved require @is_queue_before(limit)
+  claim @is_queue_before(limit) and @unqueued_count() == @count_from(limit)
+  claim every entry in @unqueued() { entry.item.time >= limit }
+  claim result == (old self).unqueued_count() - @unqueued_count()
+  claim is_permutation(@entries(), (old self).entries()) and @arrivals == old @arrivals
+
   before = @heap.size
   while @heap.peek() is some(first) and first.item.time < limit {
+    invariant is_heap(@heap.items(), comes_first) and @heap.size <= before
+    invariant is_sorted_queue(@queue.items(), @heap.items())
+    invariant every entry in @queue.items() { entry.item.time < limit }
+    invariant is_permutation(@queue.items() + @heap.items(), old @queue.items() + old @heap.items())
+
     @queue.push_back(@heap.pop(comes_first) else never)
   }
 
+  proof heap_root_is_minimum(@heap.items(), comes_first)
+  prove every entry in @heap.items() { entry.item.time >= limit }
+  prove @heap.items().count(entry => entry.item.time >= limit) == @heap.size
+  prove @queue.items().count(entry => entry.item.time >= limit) == 0
   before - @heap.size
 }
 
@@ -54,6 +81,7 @@ pub fn Backlog.take_before(edit self, limit: Moment) -> Item<Id, T>? {
 
   claim (result is none) == every entry in before { entry.item.time >= limit }
   claim @arrivals == old @arrivals
+  claim if (old self).is_queue_before(limit) { @is_queue_before(limit) }
   claim if result is some(item) {
     before.size > 0
       and identical(item, before[0].item)
@@ -83,6 +111,29 @@ fn comes_first<Id: Ordered + Owned, T: Owned>(a: Entry<Id, T>, b: Entry<Id, T>) 
 }
 
 pub spec fn Backlog.entries(self) -> [Entry<Id, T>] { @queue.items() + @heap.items() }
+
+pub spec fn Backlog.queued(self) -> [Entry<Id, T>] { @queue.items() }
+
+pub spec fn Backlog.unqueued(self) -> [Entry<Id, T>] { @heap.items() }
+
+pub spec fn Backlog.is_queue_before(self, time: Moment) -> Bool {
+  every entry in @queued() { entry.item.time < time }
+}
+
+// How many items would be held if the combined watermark were at `time`.
+pub spec fn Backlog.count_from(self, time: Moment) -> Int {
+  @entries().count(entry => entry.item.time >= time)
+}
+
+// Whether the queue is in order, and all of it comes before the rest.
+spec fn is_sorted_queue<Id: Ordered + Owned, T: Owned>(
+  queue: [Entry<Id, T>],
+  rest: [Entry<Id, T>],
+) -> Bool {
+  opaque
+  (every i in 0..queue.size, j in i..queue.size { are_in_order(queue[i], queue[j]) })
+    and every queued in queue, other in rest { are_in_order(queued, other) }
+}
 
 pub spec fn are_in_order<Id: Ordered + Owned, T: Owned>(a: Entry<Id, T>, b: Entry<Id, T>) -> Bool {
   (a.item.time, a.item.feed, a.arrival) <= (b.item.time, b.item.feed, b.arrival)

@@ -1,14 +1,20 @@
+import ./backlog { Item }
+
 fn at(seconds: Int) -> Moment { Moment.from_seconds(seconds) }
 
 // Ticks once a second, with a `max_wait` that's never reached.
 fn waits_after_ticks(watermark_at: fn(Int) -> Moment, past_newest_at: fn(Int) -> Moment) -> Size {
-  var limiter = Limiter.new(), empty = Backlog<Int, Int>.new()
+  var limiter = Limiter.new(), backlog = Backlog<Int, Int>.new()
   limiter.set(Limits { max_wait: 24h })
   for second in 0..1000 {
     now = MonotonicTime.distant_past() + second * 1s
+    past_newest = past_newest_at(second)
     var watermark = watermark_at(second)
-    limiter.tick(now, past_newest_at(second))
-    limiter.enforce_max_wait(edit watermark, edit empty, now)
+    if past_newest > watermark {
+      backlog.add(Item { feed: 0, time: past_newest - 1us, value: 0 })
+    }
+
+    limiter.tick(edit watermark, edit backlog, past_newest, now)
   }
 
   limiter.waits.size
