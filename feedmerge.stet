@@ -101,7 +101,7 @@ pub type Merger<Id: Key + Ordered + Copy + Owned, T: Owned> {
 
   // The items that a call releases beyond those that the feeds allow are counted as forced.
   claim every pub method {
-    @limiter.forced - old @limiter.forced
+    @forced() - (old self).forced()
       == @count_from(@unforced(old @watermark)) - @count_from(@watermark)
   }
 
@@ -579,8 +579,11 @@ internal spec fn Merger.reached(self) -> Front { @front }
 
 internal spec fn Merger.limits(self) -> Limits { @limiter.limits }
 
+// When each item's wait started, in the order they were accepted.
+internal spec fn Merger.wait_starts(self) -> [MonotonicTime] { @limiter.starts }
+
 // How many waiting items have this time or a later one.
-internal spec fn Merger.count_from(self, time: Moment) -> Int { @backlog.count_from(time) }
+spec fn Merger.count_from(self, time: Moment) -> Int { @backlog.count_from(time) }
 
 // Where a combined watermark would go if there were no limits.
 spec fn Merger.unforced(self, before: Moment) -> Moment {

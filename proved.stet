@@ -281,3 +281,106 @@ pub fn can_be_confirmed(edit merger: Merger<Int, Int>, witness: Int, item: Item<
   merger.declare(witness, item.time)
   merger.push(item.feed, item.time, item.value) is not :too_far(_)
 }
+
+// The laws below are about the harm of waiting without end, and of limits that cut in too soon.
+
+// Makes any call but `set_limits`.
+fn call(edit merger: Merger<Int, Int>, step: Step) {
+  match step {
+    :join(id, options) => merger.join(id, options)
+    :leave(id) => merger.leave(id)
+    :push(id, time) => _ = merger.push(id, time, 0)
+    :declare(id, time) => merger.declare(id, time)
+    :tick(now) => merger.tick(now)
+    :set_limits(_) => {}
+    :next => _ = merger.next()
+  }
+}
+
+// Whatever the feeds do, an item is released once the clock is `max_wait` past its first tick.
+pub fn gets_out(
+  edit merger: Merger<Int, Int>,
+  item: Item<Int, Int>,
+  first: MonotonicTime,
+  steps: [Step],
+  last: MonotonicTime,
+) -> Bool {
+  proved require merger.clock() <= first <= last
+  proved require merger.limits().max_wait is some(limit) and last - first >= limit
+  claim if succeeds { result }
+
+  spec arrival = merger.accepted_count()
+  if merger.push(item.feed, item.time, item.value) is :too_far(_) { return true }
+  merger.tick(first)
+  for step in steps {
+    invariant merger.limits() == (old merger).limits()
+    invariant is_out_or_timed(merger, item.time, arrival, first)
+
+    timed_call(edit merger, step, item.time, proof_only(arrival), first) catch _ {}
+  }
+
+  merger.tick(last)
+  prove merger.clock() >= last and merger.limits() == (old merger).limits()
+  prove is_out_or_timed(merger, item.time, arrival, first)
+  prove merger.limits().max_wait is some(limit) and merger.clock() - first >= limit
+  proof is_out_in_time(merger, item.time, arrival, first)
+  item.time < merger.watermark
+}
+
+proof fn is_out_in_time(
+  merger: Merger<Int, Int>,
+  time: Moment,
+  arrival: Int,
+  first: MonotonicTime,
+) {
+  require is_out_or_timed(merger, time, arrival, first)
+  require merger.limits().max_wait is some(limit) and merger.clock() - first >= limit
+  claim time < merger.watermark
+}
+
+fn timed_call(
+  edit merger: Merger<Int, Int>,
+  step: Step,
+  time: Moment,
+  arrival: ProofOnly<Int>,
+  first: MonotonicTime,
+) {
+  proved require is_out_or_timed(merger, time, arrival, first)
+  claim is_out_or_timed(merger, time, arrival, first) and merger.limits() == (old merger).limits()
+
+  call(edit merger, step)
+}
+
+// Whether an item has been released, or is still there with the wait that it started at `first`.
+spec fn is_out_or_timed(
+  merger: Merger<Int, Int>,
+  time: Moment,
+  arrival: Int,
+  first: MonotonicTime,
+) -> Bool {
+  time < merger.watermark
+    or merger.wait_starts().get(arrival) == first
+      and any entry in merger.waiting() { entry.item.time == time and entry.arrival == arrival }
+}
+
+// Nothing is forced out of a run that's shorter than `max_wait`, and has at most `max_held` calls.
+pub fn stays_within(limits: Limits, from: MonotonicTime, to: MonotonicTime, steps: [Step]) -> Int {
+  proved require from <= to and every step in steps {
+    if step is :tick(now) { from <= now <= to }
+  }
+
+  proved require if limits.max_wait is some(limit) { to - from < limit }
+  proved require if limits.max_held is some(limit) { steps.size <= limit }
+  claim result == 0
+
+  var merger = Merger<Int, Int>.new()
+  merger.set_limits(limits)
+  for done, step in steps {
+    invariant merger.limits() == limits and merger.forced() == 0 and merger.waiting().size <= done
+    invariant merger.clock() <= to and every start in merger.wait_starts() { from <= start }
+
+    call(edit merger, step) catch _ {}
+  }
+
+  merger.forced()
+}
