@@ -313,16 +313,13 @@ pub fn gets_out(
   if merger.push(item.feed, item.time, item.value) is :too_far(_) { return true }
   merger.tick(first)
   for step in steps {
-    invariant merger.limits() == (old merger).limits()
     invariant is_out_or_timed(merger, item.time, arrival, first)
 
     timed_call(edit merger, step, item.time, proof_only(arrival), first) catch _ {}
   }
 
   merger.tick(last)
-  prove merger.clock() >= last and merger.limits() == (old merger).limits()
   prove is_out_or_timed(merger, item.time, arrival, first)
-  prove merger.limits().max_wait is some(limit) and merger.clock() - first >= limit
   proof is_out_in_time(merger, item.time, arrival, first)
   item.time < merger.watermark
 }

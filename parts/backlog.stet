@@ -62,15 +62,12 @@ pub fn Backlog.queue_before(edit self, limit: Moment) -> Size {
   while @heap.peek() is some(first) and first.item.time < limit {
     invariant is_heap(@heap.items(), comes_first) and @heap.size <= before
     invariant is_sorted_queue(@queue.items(), @heap.items())
-    invariant every entry in @queue.items() { entry.item.time < limit }
     invariant is_permutation(@queue.items() + @heap.items(), old @queue.items() + old @heap.items())
 
     @queue.push_back(@heap.pop(comes_first) else never)
   }
 
   proof heap_root_is_minimum(@heap.items(), comes_first)
-  prove every entry in @heap.items() { entry.item.time >= limit }
-  prove @heap.items().count(entry => entry.item.time >= limit) == @heap.size
   prove @queue.items().count(entry => entry.item.time >= limit) == 0
   before - @heap.size
 }

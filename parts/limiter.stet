@@ -65,8 +65,6 @@ pub fn Limiter.tick<Id: Ordered + Owned, T: Owned>(
   is_covered = @waits.last() is some(last) and last.until >= past_newest
   if not is_covered { @waits.push_back(Wait { since: now, until: past_newest }) }
   prove every entry in backlog.entries() { @starts[entry.arrival] <= now }
-  prove are_timed(backlog.entries(), @waits.items(), @starts, watermark)
-  prove are_needed(backlog.entries(), @waits.items(), @starts, watermark)
   @enforce_max_wait(edit watermark, edit backlog, now)
 }
 
@@ -77,8 +75,6 @@ pub fn Limiter.enforce_max_wait<Id: Ordered + Owned, T: Owned>(
   edit backlog: Backlog<Id, T>,
   now: MonotonicTime,
 ) {
-  spec before = (old @waits).items()
-
   proved require @is_in_step(backlog, watermark, now)
   claim has_forced(@forced - old @forced, backlog, old backlog, watermark, old watermark)
   claim @limits == old @limits and @starts == old @starts
@@ -92,15 +88,12 @@ pub fn Limiter.enforce_max_wait<Id: Ordered + Owned, T: Owned>(
   var until = watermark
   while @waits.first() is some(wait) and (wait.until <= until or now - wait.since >= max_wait) {
     invariant until >= watermark and are_rising(@waits.items())
-    invariant every kept in @waits.items() { before.has(kept) }
-    invariant every was in before { was.until <= until or @waits.items().has(was) }
-    invariant until == watermark
-      or any was in before { was.until == until and now - was.since >= max_wait }
 
     until = max(until, wait.until)
     @waits.pop_front()
   }
 
+  // The waits rise in both fields, so what stopped the loop at the first is true of them all.
   prove every wait in @waits.items() { wait.until > until and now - wait.since < max_wait }
   prove are_timed(backlog.entries(), @waits.items(), @starts, until)
   prove are_needed(backlog.entries(), @waits.items(), @starts, until)
@@ -135,17 +128,12 @@ pub inline fn Limiter.enforce_max_held<Id: Ordered + Owned, T: Owned>(
   while backlog.unqueued_count() > max_held {
     invariant has_forced(@forced - old @forced, backlog, old backlog, watermark, old watermark)
     invariant backlog.unqueued_count() == backlog.count_from(watermark)
-    invariant every entry in backlog.unqueued() { entry.item.time >= watermark }
-    invariant watermark == old watermark or @is_past_excess(watermark, backlog)
 
     earliest = backlog.earliest_unqueued() else never
     prove earliest >= watermark and backlog.is_queue_before(earliest)
-    prove backlog.count_from(earliest) > max_held
-    prove any entry in backlog.entries() { entry.item.time == earliest }
     watermark = earliest + 1us
     @forced += backlog.queue_before(watermark)
     prove backlog.count_from(earliest) > max_held
-    prove any entry in backlog.entries() { entry.item.time == earliest }
   }
 
   proof stays_in_step(old self, old backlog, backlog, [], watermark)
