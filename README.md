@@ -1,12 +1,12 @@
 # feedmerge
 A Stet package that merges live, slightly disordered feeds into one stream in time order.
 
-Each feed has a *watermark*, a time before which nothing more is expected from it. The *combined watermark* follows the lowest of the active feeds' watermarks, and never goes backward. Items before it are released, and an item that arrives behind it is handed back as late. The package does no input or output and reads no clock, so it fits into any loop.
+Each feed has a *watermark*, a time before which nothing more is expected from it. The *combined watermark* follows the lowest of the active feeds' watermarks, and never goes backward. Items before it are released, and an item that arrives behind it is handed back as late. Two optional limits can take it past a feed that's behind. The package does no input or output and reads no clock, so it fits into any loop.
 
 Add it with `stet add PATH/TO/THIS/FOLDER local/feedmerge`, and then:
 
 ```stet
-import local/feedmerge { Learning, Merger, Options }
+import local/feedmerge { Learning, Limits, Merger, Options }
 
 fn main() {
   options = Options {
@@ -19,6 +19,9 @@ fn main() {
   // Feeds are named by a Text here, and the values are Ints. Join them all before you push.
   var merger = Merger<Text, Int>.new()
   for feed in ["north", "south"] { merger.join(feed, options) }
+
+  // Rather than wait without end for a feed that's behind, let its items be late.
+  merger.set_limits(Limits { max_wait: 2m, max_held: 100_000 })
 
   // A starting time that you trust gives max_jump something to judge the first item by.
   merger.declare("north", Moment.from_seconds(0))
@@ -58,11 +61,13 @@ A `Merger<Id, T>` holds values of any type T. A feed's Id can be a Text, an Int 
 
 | Call | What it does |
 |-|-|
-| `join(id, options)` | Adds a feed. The combined watermark waits until the feed has passed it. |
+| `join(id, options)` | Adds a feed. The combined watermark waits until the feed has passed it, unless a limit moves it. |
 | `leave(id)` | Removes a feed that has ended. Its items still come out in their turn. |
 | `push(id, time, value)` | Returns `:accepted`, or `:late(item)` if the time is before the combined watermark, or `:too_far(item)` if it's further ahead than the feed's `max_jump` allows. |
 | `declare(id, time)` | Raises a feed's watermark. It works for any feed, so it's also a heartbeat. It's always believed. |
-| `tick(now)` | Sets aside the feeds that have been silent for too long, and times the front's standstill (see below). It's ignored if an earlier tick had a later time. |
+| `tick(now)` | Sets aside the feeds that have been silent for too long, and times the front's standstill and the items' waits (see below). It's ignored if an earlier tick had a later time. |
+| `set_limits(limits)` | Replaces both of the merge's limits, which take effect at once. |
+| `forced()` | Counts the items that a limit has released since the merge began. |
 | `next()` | Takes the next released item, which has a `feed`, a `time` and a `value`. |
 | `is_paused(id)` | Says whether to stop reading a feed for now. Its pushes are still accepted. |
 | `holdup()` | Names the active feed with the lowest watermark. |
@@ -84,8 +89,25 @@ A `Merger<Id, T>` holds values of any type T. A feed's Id can be a Text, an Int 
 
 A negative duration, a `window` below 1 or an `at_least` above `at_most` is a bug in the caller, and panics.
 
+## Limits
+A feed that's alive but behind holds everything up. `set_limits` takes a `Limits`, which bounds that for the whole merge. An item is *held* from when it's accepted until it's released, whether its feed is running, paused, idle or gone. One that's released but not taken isn't held.
+
+| Limit | Meaning |
+|-|-|
+| `max_wait: 2m` | An item's *wait* runs from the first `tick` after it was accepted to the latest one. Once a held item's wait has reached this, the combined watermark moves to one microsecond past its time. That releases every earlier item too, however briefly it has waited. |
+| `max_held: 100_000` | While more items than this are held, the combined watermark moves to one microsecond past the earliest. Items with the same time go together, even if that leaves fewer. A push is never refused for this, but its own item may be released at once. |
+
+Each is none by default, and a negative one panics. You can change them at any time, so you can catch up on history without limits and then turn them on. Only ticks made while there's a `max_wait` start a wait. Changing `max_wait` keeps the waits so far, and removing it forgets them. Loosening a limit takes nothing back.
+
+In every call the other rules act first, and `forced()` counts only what a limit then releases. A feed that's overtaken keeps its own watermark and lag, isn't set aside for it, and can still be the holdup. A limit can resume a paused feed, which then has its whole timeout.
+
+What they cost:
+- **The items of a feed that stays further behind than the limits allow are late.** A limit can't tell a slow feed from a fast one. So one fast clock, or a wrong time that's believed, can make the *other* feeds' items late, even while those feeds are active. `max_jump` guards against a wild time (see below), and a rising `forced()` tells you that a limit is at work.
+- **The interval between ticks adds to `max_wait`, up to twice.** A wait doesn't start until the next tick, and isn't found to be over until a tick either. With a tick each second and a `max_wait` of 2.5 s, an item can be held for up to 4 s. With no ticks, `max_wait` does nothing.
+- **`max_held` doesn't count released items.** They take memory until you call `next`.
+
 ## Wrong timestamps
-Without a `max_jump`, an item from the year 3000 is believed, and can keep its feed paused. As soon as no other active feed holds the combined watermark back, it can follow, and then everything is late. **So give a `max_jump` to every feed whose times you don't trust,** since one without it can do that to them all.
+Without a `max_jump`, an item from the year 3000 is believed, and can keep its feed paused. As soon as no other active feed holds the combined watermark back, it can follow, and then everything is late. With a `max_wait`, that happens when the item's wait is over, even if other feeds are active. **So give a `max_jump` to every feed whose times you don't trust,** since one without it can do that to them all.
 
 - The *front* is the latest time that any feed has had accepted or has declared, including feeds that have left. While it's still at `beginning_of_time`, no item is too far ahead.
 - Its *standstill* runs from the first `tick` after it last moved to the latest one. So as long as you tick, live feeds carry on by themselves after a quiet night.
@@ -103,24 +125,29 @@ No rule can always tell a wrong time from a true one. These get through:
 ## Things to know
 - An item is released when the combined watermark is *after* its time, since until then another item could tie with it.
 - When every feed is idle or has left, all the items are released, and the combined watermark moves just past the newest.
-- Nothing limits how many items are held. To keep that low, set `max_lead` and obey `is_paused`. That only looks at watermarks, so a `:declared` feed has to declare as it goes, or it's never paused.
-- **Read the clock as you call `tick`,** and not before a wait. An old reading can cut a feed's timeout short by its age.
+- Without a `max_held`, nothing limits how many items are held. To keep that low without making items late, set `max_lead` and obey `is_paused`. That only looks at watermarks, so a `:declared` feed has to declare as it goes, or it's never paused.
+- **Read the clock as you call `tick`,** and not before a wait. An old reading can cut a feed's timeout, or an item's wait, short by its age.
 - A feed that you don't read looks silent. If your own loop has been held up, push what has arrived from every feed that isn't paused before you tick.
-- A push or a `next` takes time in proportion to the logarithm of the items held. `tick`, `holdup` and `leave` look at every feed, and so does a push or a declaration with which a feed gets past the combined watermark, or wakes up past it. In bench/main.stet, an item takes under 0.1 µs with 8 feeds, 0.4 µs with half a million items held, and 1 µs when 1,000 feeds take strict turns.
+- A push or a `next` takes time in proportion to the logarithm of the items that haven't been taken. With limits that's an average, since one call can release many items. `tick`, `holdup` and `leave` look at every feed, and so does a push or a declaration with which a feed gets past the combined watermark, or wakes up past it, unless another feed is known to be still behind. In bench/main.stet, an item takes under 0.1 µs with 8 feeds, 0.4 µs with half a million items held, and 1 µs when 1,000 feeds take strict turns. When a limit releases every item and none is taken, it's 0.1 to 0.2 µs.
+- `max_wait` keeps at most one small record for each item that was held at the latest tick, however often you tick.
 
 ## What's proved
-Of any run of calls (proved.stet):
+Of any run of calls, whatever its limits (proved.stet):
 - Items come out by time, then by feed, and then in the order they were pushed. Each accepted item has come out once, or is still waiting.
 - The combined watermark is never beyond both the latest time that was declared and one microsecond past the newest item that was accepted.
 - An item is too far ahead exactly when the rule above says so, by the front and the standstill that the earlier calls give. Such an item doesn't count as its feed's newest, or as hearing from the feed.
 - An item is never too far ahead just after its time was declared. Nor is it after a quiet spell between two ticks that aren't stale, if it's past the item that was believed before them by no more than the time between them.
 - A feed's watermark is the later of what it has declared and, if it has a lag, its newest item less a lag that its options allow.
 - A feed is idle only if it was given a timeout, and the clock has advanced by that much since the first tick after it was last heard or paused. A later tick that finds that time used up does set it aside. Ticks that go backward don't count.
+- If you tick just after an item is accepted and leave the limits alone, it has been released by any tick that's `max_wait` later, whatever the feeds do in between.
+- No item is forced out of a run whose limits are set at the start, if its ticks span less than `max_wait` and it has at most `max_held` calls.
 
 Of each call:
 - **Items.** An item is handed back as late, unchanged, exactly when it's behind the combined watermark. `next` returns an item exactly when one that's waiting is before that watermark.
 - **Jumps.** An item that's too far ahead is handed back unchanged, and leaves the whole Merger just as it was. What's said of a push below is about the other pushes.
-- **The combined watermark** never goes backward, and never moves past an active feed's watermark. If no active feed is holding it, then none is active and every item is released. With none active, it moves only to just past the newest waiting item.
+- **The combined watermark** never goes backward, and only a limit moves it past an active feed's watermark. If no active feed is holding it, then none is active and every item is released. With none active, it moves only to just past the newest waiting item.
+- **Limits.** Afterward, no held item's wait has reached `max_wait`, and at most `max_held` items are held. If the combined watermark has moved further than the feeds allow, it's one microsecond past an item whose wait has reached `max_wait`, or that couldn't be held without exceeding `max_held`. `forced()` grows by exactly the items that this extra move released.
+- **Waits.** A tick that isn't stale starts the wait of each item that has none, if there's a `max_wait`. Removing `max_wait` forgets them, and nothing else changes when one started. A new merge has no limits, and only `set_limits` changes them. It leaves every feed's watermark, lag and silence alone.
 - **A feed's watermark** never goes backward while the feed is in the merge. A push raises it to the feed's newest item less its lag, and no further, and a declaration to the time declared. Nothing else moves it.
 - **A learned lag** stays within its limits. Within them, it covers an item's disorder for `window` more items, and is no longer than the worst among the last two windows' worth.
 - **Joining and leaving.** `join` adds a feed with the options that it was given, which never change, and `leave` removes it. A call for one feed leaves the others' watermarks, lags, options and silences alone.
@@ -136,12 +163,13 @@ Of each call:
 - They say nothing about speed or memory.
 
 ### Checked at run time
-A negative duration, a `window` below 1 or an `at_least` above `at_most` panics where the options are built. The counters of items are checked for overflow, which would take more than 2^56 items.
+A negative duration or `max_held`, a `window` below 1 or an `at_least` above `at_most` panics where the options or limits are built. The counters of items are checked for overflow, which would take more than 2^56 items.
 
 ### Only tested
 - Exactly when, between one window and two, a disorder is forgotten.
 - Whole runs with Text and compound ids.
-- The options' defaults.
-- Which pushes and declarations avoid looking at every feed (tests/scale.tests).
+- The defaults of the options, and of a field that's left out of `Limits`.
+- Which pushes and declarations avoid looking at every feed, and that limits stay cheap when nothing is taken (tests/scale.tests).
+- That ticks don't use up memory (parts/limiter.tests).
 
-The first two are compared with a slow model (tests/model.tests). It also tries times, lags, leads, jumps and timeouts up to the ends of their ranges, and a clock that goes backward.
+The first two are compared with a slow model (tests/model.tests). It also tries times, lags, leads, jumps, timeouts and waits up to the ends of their ranges, and a clock that goes backward.

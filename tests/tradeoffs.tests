@@ -1,6 +1,6 @@
 // What the rules in README.md and NOTES.md can cost a caller. The owner has accepted each of these.
 
-import feedmerge { Options }
+import feedmerge { Limits, Options }
 import ./helpers { at, clock, drain, merger_of, send }
 
 const options = Options { watermark: :fixed_lag(2s), idle_after: 10s, max_lead: 5s }
@@ -84,4 +84,60 @@ test "a first time that's far too late makes the rest late, unless a start was d
   started.declare("a", at(0))
   expect started.push("a", at(99_000_000_000), "") is :too_far(_)
   send(edit started, "a", 10)
+}
+
+test "with a limit, a feed that's stuck no longer holds the merge up, and its items are late" {
+  var merger = merger_of(["a", "b"], Options { watermark: :fixed_lag(2s) })
+  merger.set_limits(each(Limits { max_wait: 10s }, Limits { max_held: 10 }))
+  for seconds in 1..=1200 {
+    send(edit merger, "b", seconds)
+    outcome = merger.push("a", at(1), "")
+    if seconds > 11 { expect outcome is :late(_) }
+    merger.tick(clock(seconds))
+  }
+
+  expect merger.holdup() == "a" and merger.watermark == at(1190) + 1us
+}
+
+test "with a limit, one fast clock makes the other feeds' items late" {
+  var merger = merger_of(["a", "fast"], Options { watermark: :fixed_lag(2s) })
+  merger.set_limits(each(Limits { max_wait: 10s }, Limits { max_held: 10 }))
+  for seconds in 0..100 {
+    outcome = merger.push("a", at(seconds), "")
+    if seconds > 10 { expect outcome is :late(_) }
+    send(edit merger, "fast", seconds + 60)
+    merger.tick(clock(seconds))
+  }
+}
+
+test "with max_wait, one wrong time makes the rest late, even while they're active" {
+  var merger = merger_of(["a", "b"], Options { watermark: :fixed_lag(2s) })
+  merger.set_limits(Limits { max_wait: 10s })
+  send(edit merger, "a", 99_000_000_000)
+  for seconds in 0..=10 {
+    send(edit merger, "b", seconds)
+    merger.tick(clock(seconds))
+  }
+
+  expect merger.push("b", at(11), "") is :late(_)
+}
+
+test "an item can be held for max_wait and nearly two intervals between ticks" {
+  var merger = merger_of(["a"])
+  merger.set_limits(Limits { max_wait: 11s })
+  merger.tick(clock(0))
+  send(edit merger, "a", 0)
+  for seconds in [10, 20] { merger.tick(clock(seconds)) }
+  expect drain(edit merger) == ""
+  merger.tick(clock(30))
+  expect drain(edit merger) == "a0"
+}
+
+test "after a reading far in the future, no wait starts" {
+  var merger = merger_of(["a"])
+  merger.set_limits(Limits { max_wait: 10s })
+  merger.tick(MonotonicTime.distant_future())
+  send(edit merger, "a", 0)
+  for seconds in [0, 1000] { merger.tick(clock(seconds)) }
+  expect drain(edit merger) == ""
 }
