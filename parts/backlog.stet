@@ -34,7 +34,17 @@ pub fn Backlog.earliest_unqueued(self) -> Moment? {
   }
 
   proof heap_root_is_minimum(@heap.items(), comes_first)
-  (try @heap.peek()).item.time
+  earliest = (try @heap.peek()).item.time
+
+  // A user's release proves this again for their own types, and some of those need these steps.
+  prove every entry in @heap.items() { entry.item.time >= earliest }
+
+  // So the whole heap is counted.
+  prove @heap.items().count(entry => entry.item.time >= earliest) == @heap.size
+
+  // And none of the queue is.
+  proof count_range(@queue.items(), entry => entry.item.time >= earliest)
+  earliest
 }
 
 pub fn Backlog.add(edit self, take item: Item<Id, T>) {
@@ -60,6 +70,7 @@ pub fn Backlog.queue_before(edit self, limit: Moment) -> Size {
 
   before = @heap.size
   while @heap.peek() is some(first) and first.item.time < limit {
+    decreases @heap.size
     invariant is_heap(@heap.items(), comes_first) and @heap.size <= before
     invariant is_sorted_queue(@queue.items(), @heap.items())
     invariant is_permutation(@queue.items() + @heap.items(), old @queue.items() + old @heap.items())

@@ -87,6 +87,7 @@ pub fn Limiter.enforce_max_wait<Id: Ordered + Owned, T: Owned>(
   max_wait = @limits.max_wait else return
   var until = watermark
   while @waits.first() is some(wait) and (wait.until <= until or now - wait.since >= max_wait) {
+    decreases @waits.size
     invariant until >= watermark and are_rising(@waits.items())
 
     until = max(until, wait.until)
@@ -126,6 +127,7 @@ pub inline fn Limiter.enforce_max_held<Id: Ordered + Owned, T: Owned>(
   max_held = @limits.max_held else return
   _ = backlog.queue_before(watermark)
   while backlog.unqueued_count() > max_held {
+    decreases backlog.unqueued_count()
     invariant has_forced(@forced - old @forced, backlog, old backlog, watermark, old watermark)
     invariant backlog.unqueued_count() == backlog.count_from(watermark)
 
