@@ -14,6 +14,7 @@ import ./parts/feed as feeds { Feed }
 import ./parts/front { Front }
 import ./parts/lag
 import ./parts/limiter { Limiter }
+import ./parts/tally { Tally }
 
 // The earliest Moment, which is where every watermark starts.
 pub const beginning_of_time: Moment = feeds.beginning_of_time
@@ -66,6 +67,8 @@ pub type Merger<Id: Key + Ordered + Copy + Owned, T: Owned> {
   feeds: Map<Id, Feed>,
   // The `max_jump` of each feed that has one. In Feed, it would slow every pass over the feeds.
   max_jumps: Map<Id, Span>,
+  // A Tally for each feed that has a `pause_above`, kept out of Feed for the same reason.
+  tallies: Map<Id, Tally>,
   backlog: backlog.Backlog<Id, T>,
   // The combined watermark. Everything before it has been released, so once `next` returns none,
   // no earlier item will ever come out.
@@ -197,6 +200,7 @@ pub fn Merger.new() -> Merger<Id, T> {
   Merger {
     feeds: Map(),
     max_jumps: Map(),
+    tallies: Map(),
     backlog: backlog.Backlog.new(),
     watermark: beginning_of_time,
     straggler: none,
@@ -224,6 +228,7 @@ pub fn Merger.join(edit self, id: Id, options: Options = Options {}) fails Refus
   if @feeds.has(id) { fail :already_joined }
   @feeds[id] = Feed.new(options)
   if options.max_jump is some(limit) { @max_jumps[id] = limit }
+  if options.pause_above is some(limit) { @tallies[id] = Tally.new(limit) }
 }
 
 // Removes a feed that has ended. Its items still come out in their turn, and its id may join again.
@@ -233,6 +238,7 @@ pub fn Merger.leave(edit self, id: Id) fails Refusal {
 
   if @feeds.swap_remove(id) is none { fail :unknown_feed }
   _ = @max_jumps.swap_remove(id)
+  _ = @tallies.swap_remove(id)
   advance(edit @watermark, edit @straggler, @feeds, @front.past_newest)
 }
 
@@ -322,6 +328,7 @@ pub inline fn Merger.push(edit self, id: Id, time: Moment, take value: T) -> Out
   } else {
     @backlog.add(item)
     @front.accept(time)
+    if edit @tallies.get(id) is some(tally) { tally.add(time, @watermark) }
     :accepted
   }
 
@@ -403,7 +410,10 @@ pub fn Merger.tick(edit self, now: MonotonicTime) {
   @latest_tick = now
   @front.tick(now)
 
-  for _, edit feed in @feeds { feed.tick(now, @watermark) }
+  for id, edit feed in @feeds {
+    feed.tick(now, @watermark, has_too_many(@tallies, id, @watermark))
+  }
+
   advance(edit @watermark, edit @straggler, @feeds, @front.past_newest)
   spec backlog_before = @backlog
   @limiter.tick(edit @watermark, edit @backlog, @front.past_newest, now)
@@ -477,15 +487,17 @@ pub fn Merger.status(self, id: Id) -> Status? {
       }
   }
 
-  (try @feeds.get(id)).status(@watermark)
+  (try @feeds.get(id)).status(@watermark, has_too_many(@tallies, id, @watermark))
 }
 
-// Whether you should stop reading a feed for now, because it's more than its `max_lead` ahead.
-// Items that were already on their way can still be pushed.
+// Whether you should stop reading a feed for now, because it's more than its `max_lead` ahead, or
+// it's ahead with more than its `pause_above` of items held. Items that were already on their way
+// can still be pushed.
 pub fn Merger.is_paused(self, id: Id) -> Bool {
   claim result == (@feeds.get(id) is some(asked) and is_past_its_lead(asked, @watermark))
 
-  @feeds.get(id) is some(feed) and feed.is_paused(@watermark)
+  @feeds.get(id) is some(feed)
+    and feed.is_paused(@watermark, has_too_many(@tallies, id, @watermark))
 }
 
 // Names the feed that's holding things up, which is the active one with the lowest watermark, or
@@ -508,6 +520,11 @@ pub fn Merger.holdup(self) -> Id? {
   @feeds
     .filter_map((id, feed) => if feed.is_active() and feed.watermark == lowest { id } else { none })
     .min()
+}
+
+// Whether more than its `pause_above` of a feed's items are held.
+fn has_too_many<Id: Key>(tallies: Map<Id, Tally>, id: Id, combined: Moment) -> Bool {
+  tallies.get(id) is some(tally) and tally.is_over(combined)
 }
 
 // Moves the combined watermark as far as the active feeds allow. If there are none, there's nothing

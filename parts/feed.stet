@@ -1,6 +1,7 @@
 // What's known about one feed.
 
 import ./lag { Learner, Learning, Span }
+import ./limiter { Count }
 
 // The earliest Moment. Nothing can come before it, so as a watermark it promises nothing.
 pub const beginning_of_time = Moment.epoch() - (1 << 59) * 1us
@@ -14,15 +15,19 @@ pub data Options {
   // How long the feed may be silent before it's set aside. With none, it's waited for forever.
   idle_after: Span? = none,
   // How far the feed's watermark may run ahead of the combined one before the feed is paused. With
-  // none, it's never paused.
+  // none, it may run any distance ahead.
   max_lead: Span? = none,
   // How far an item may be past the latest time that any feed has had accepted or has declared, on
   // top of how long that time has stood still. With none, every item's time is believed.
   max_jump: Span? = none,
+  // How many of the feed's own items may be held before it's paused. This only pauses a feed whose
+  // watermark is past the combined one, since the merge is waiting for any other. With none, any
+  // number may be held.
+  pause_above: Count? = none,
 }
 
-// A `paused` feed is too far ahead, and shouldn't be read for now. An `idle` one has been set
-// aside, and should still be read, so that it can wake up.
+// A `paused` feed is too far ahead or has too many items held, and shouldn't be read for now. An
+// `idle` one has been set aside, and should still be read, so that it can wake up.
 pub type State = running | paused | idle
 
 // `lag` is how far the watermark is being kept behind new items, or none if it's only declared.
@@ -77,12 +82,15 @@ pub fn Feed.is_ahead_of(self, combined: Moment) -> Bool { @is_active() and @wate
 
 pub fn Feed.is_behind(self, combined: Moment) -> Bool { @is_active() and @watermark < combined }
 
-pub fn Feed.is_paused(self, combined: Moment) -> Bool {
-  @is_active() and @max_lead is some(limit) and @watermark - combined > limit
+// A feed that isn't ahead is never paused, even with too many items held, since they can't be
+// released until it sends more.
+pub fn Feed.is_paused(self, combined: Moment, has_too_many: Bool) -> Bool {
+  @is_ahead_of(combined)
+    and (has_too_many or @max_lead is some(limit) and @watermark - combined > limit)
 }
 
-pub fn Feed.status(self, combined: Moment) -> Status {
-  state: State = if @is_paused(combined) {
+pub fn Feed.status(self, combined: Moment, has_too_many: Bool) -> Status {
+  state: State = if @is_paused(combined, has_too_many) {
     :paused
   } else if @is_active() {
     :running
@@ -108,9 +116,9 @@ pub fn Feed.observe(edit self, time: Moment) {
   }
 }
 
-pub fn Feed.tick(edit self, now: MonotonicTime, combined: Moment) {
+pub fn Feed.tick(edit self, now: MonotonicTime, combined: Moment, has_too_many: Bool) {
   // A paused feed is silent because it was asked to be, so that time isn't held against it.
-  if @is_paused(combined) { return }
+  if @is_paused(combined, has_too_many) { return }
 
   match @activity {
     :heard => @activity = :silent_since(now)

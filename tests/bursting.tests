@@ -1,0 +1,169 @@
+import feedmerge { Limits, Merger, Options, Policy, State }
+import sim
+import tasks
+import ./helpers { at, clock, drain, merger_of, send }
+
+const counted = Options { watermark: :fixed_lag(0s), pause_above: 2 }
+
+// With the default options, b holds everything up.
+fn held_up(a: Options = counted) -> Merger<Text, Text> {
+  var merger = merger_of(["b"])
+  merger.join("a", a)
+  merger
+}
+
+fn send_all(edit merger: Merger<Text, Text>, id: Str, times: [Int]) {
+  for seconds in times { send(edit merger, id, seconds) }
+}
+
+// Also checks that `is_paused` agrees with `status`.
+fn state_of(merger: Merger<Text, Text>, id: Str) -> State? {
+  state = merger.status(id)?.state
+  expect merger.is_paused(id) == (state == :paused)
+  state
+}
+
+test "a feed is paused while too many of its items are held, whether or not the rest are taken" {
+  var merger = held_up()
+  send_all(edit merger, "a", [10, 11])
+  expect state_of(merger, "a") == :running
+  send(edit merger, "a", 12)
+  expect state_of(merger, "a") == :paused
+  send(edit merger, "a", 13)
+  merger.declare("b", at(11))
+  expect state_of(merger, "a") == :paused
+  merger.declare("b", at(12))
+  expect state_of(merger, "a") == :running and merger.size() == 4
+}
+
+test "another feed's items don't count" {
+  var merger = held_up()
+  send_all(edit merger, "b", [1, 2, 3, 4, 5])
+  send_all(edit merger, "a", [10, 11])
+  expect state_of(merger, "a") == :running and state_of(merger, "b") == :running
+}
+
+test "items that are handed back don't count" {
+  var merger = held_up(Options { ..counted, max_jump: 60s })
+  send_all(edit merger, "a", [10, 11])
+  merger.declare("b", at(10))
+  expect merger.push("a", at(5), "") is :late(_)
+  expect merger.push("a", at(5000), "") is :too_far(_)
+  expect state_of(merger, "a") == :running
+  send(edit merger, "a", 11)
+  expect state_of(merger, "a") == :paused
+}
+
+test "a feed with a max_lead too resumes when neither gives a reason" {
+  var merger = held_up(Options { ..counted, max_lead: 5s })
+  merger.declare("b", at(10))
+  send_all(edit merger, "a", [11, 12, 20])
+  expect state_of(merger, "a") == :paused
+  merger.declare("b", at(12))
+  expect state_of(merger, "a") == :paused
+  merger.declare("b", at(15))
+  expect state_of(merger, "a") == :running
+  send(edit merger, "a", 16)
+  expect state_of(merger, "a") == :running
+  send(edit merger, "a", 17)
+  expect state_of(merger, "a") == :paused
+}
+
+test "a limit that releases a feed's items resumes it" {
+  var merger = held_up()
+  send_all(edit merger, "a", [10, 11, 12])
+  expect state_of(merger, "a") == :paused
+  merger.set_limits(Limits { max_held: 2 })
+  expect state_of(merger, "a") == :running and merger.forced() == 1
+}
+
+test "a feed that joins again starts from zero" {
+  var merger = held_up()
+  send_all(edit merger, "a", [10, 11, 12])
+  merger.leave("a")
+  merger.join("a", counted)
+  send_all(edit merger, "a", [20, 21])
+  expect state_of(merger, "a") == :running
+  send(edit merger, "a", 22)
+  expect state_of(merger, "a") == :paused
+  merger.declare("b", at(15))
+  expect drain(edit merger) == "a10 a11 a12" and state_of(merger, "a") == :paused
+  merger.declare("b", at(21))
+  expect state_of(merger, "a") == :running
+}
+
+test "a feed that joins again without the option isn't paused" {
+  var merger = held_up()
+  merger.leave("a")
+  merger.join("a", Options { watermark: :fixed_lag(0s) })
+  send_all(edit merger, "a", [10, 11, 12])
+  expect state_of(merger, "a") == :running
+}
+
+test "with a pause_above of 0, one held item pauses a feed" {
+  var merger = held_up(Options { ..counted, pause_above: 0 })
+  send(edit merger, "a", 10)
+  expect state_of(merger, "a") == :paused
+  merger.declare("a", at(20))
+  merger.declare("b", at(10))
+  expect state_of(merger, "a") == :paused
+  merger.declare("b", at(11))
+  expect state_of(merger, "a") == :running
+}
+
+test "a feed that's paused for its items isn't set aside, and then has its whole timeout" {
+  var merger = held_up(Options { ..counted, idle_after: 10s })
+  send_all(edit merger, "a", [10, 11, 12])
+  for seconds in [0, 1000] { merger.tick(clock(seconds)) }
+  expect state_of(merger, "a") == :paused
+  merger.declare("b", at(11))
+  for seconds in [2000, 2009] { merger.tick(clock(seconds)) }
+  expect state_of(merger, "a") == :running
+  merger.tick(clock(2010))
+  expect state_of(merger, "a") == :idle
+}
+
+test "the holdup isn't paused, since only it can release its items" {
+  var merger = held_up(Options { ..counted, watermark: each(Policy.declared, :fixed_lag(5s)) })
+  merger.declare("b", at(20))
+  send_all(edit merger, "a", [10, 11, 12])
+  expect merger.holdup() == "a" and state_of(merger, "a") == :running
+  send_all(edit merger, "a", [21, 22, 23])
+  merger.declare("a", at(21))
+  expect merger.holdup() == "b" and state_of(merger, "a") == :paused
+  merger.declare("b", at(30))
+  expect merger.holdup() == "a" and state_of(merger, "a") == :running
+}
+
+test "a straggler that keeps waking up doesn't stop a dead feed from being set aside" {
+  var merger = merger_of(["a"], Options { ..counted, watermark: :fixed_lag(5s), idle_after: 30s })
+  send_all(edit merger, "a", [10, 11, 12])
+  merger.join("straggler", Options { idle_after: 10s })
+  for seconds in 0..=30 {
+    expect state_of(merger, "a") == :running
+    if seconds % 20 == 0 { merger.declare("straggler", at(0)) }
+    merger.tick(clock(seconds))
+  }
+
+  expect state_of(merger, "a") == :idle and drain(edit merger) == "a10 a11 a12"
+}
+
+test "an idle feed isn't paused, until it wakes up ahead" {
+  var merger = held_up(Options { pause_above: 2, idle_after: 10s })
+  send_all(edit merger, "a", [10, 11, 12])
+  for seconds in [0, 10] { merger.tick(clock(seconds)) }
+  expect state_of(merger, "a") == :idle
+  merger.declare("a", at(12))
+  expect state_of(merger, "a") == :paused
+}
+
+fn with_pause_above(count: Int) -> Options { Options { pause_above: count } }
+
+test "a negative pause_above panics, and any other is allowed" {
+  sim.allow_panics(1)
+  for count in [0, Int.max_value()] {
+    expect tasks.isolated(() => with_pause_above(count)) succeeds
+  }
+
+  expect tasks.isolated(() => with_pause_above(-1)) fails tasks.StopReport { .. }
+}
