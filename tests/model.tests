@@ -14,8 +14,8 @@ type Time = Int where earliest <= it <= latest
 type Span = Int where 0 <= it <= longest
 type Window = Int where it >= 1
 type Kind = declared | fixed(Span) | learned(Span, Span, Window)
-data Setup { kind: Kind, idle_after: Span?, max_lead: Span?, max_jump: Span? }
 type Count = Int where it >= 0
+data Setup { kind: Kind, idle_after: Span?, max_lead: Span?, max_jump: Span?, pause_above: Count? }
 data Bounds { max_wait: Span? = none, max_held: Count? = none }
 
 // A tick moves the clock by some amount, which may be negative.
@@ -32,6 +32,8 @@ data ModelFeed<Id: Key + Ordered + Copy + Owned> {
   id: Id,
   setup: Setup,
   times: List<Int> = [],
+  // The times of just those items that were accepted.
+  accepted: List<Int> = [],
   promises: List<Int> = [earliest],
   // The ticks since it was last heard, apart from those at which it was paused.
   silent_ticks: List<Int> = [],
@@ -64,7 +66,11 @@ fn ModelFeed.is_idle(self) -> Bool {
 
 fn ModelFeed.state(self, combined: Int) -> State {
   if @is_idle() { return :idle }
-  if @setup.max_lead is some(lead) and @watermark() > combined + lead { :paused } else { :running }
+  if @setup.max_lead is some(lead) and @watermark() > combined + lead { return :paused }
+  is_waited_for = @watermark() <= combined
+  held = @accepted.count(time => time >= combined)
+  if @setup.pause_above is some(most) and held > most and not is_waited_for { return :paused }
+  :running
 }
 
 data Model<Id: Key + Ordered + Copy + Owned> {
@@ -133,7 +139,7 @@ fn options_of(setup: Setup) -> Options {
       :learned(Learning { at_least: least * 1us, at_most: (least + extra) * 1us, window })
   }
 
-  var options = Options { watermark }
+  var options = Options { watermark, pause_above: setup.pause_above }
   if setup.idle_after is some(micros) { options.idle_after = micros * 1us }
   if setup.max_lead is some(micros) { options.max_lead = micros * 1us }
   if setup.max_jump is some(micros) { options.max_jump = micros * 1us }
@@ -150,6 +156,8 @@ data Both<Id: Key + Ordered + Copy + Owned> {
   limits_jumps: Bool = false,
   // Whether a random run sets limits on the whole merge, between its other steps.
   sets_limits: Bool = false,
+  // Whether the feeds of a random run may have a `pause_above`.
+  counts_items: Bool = false,
 }
 
 fn Both.join(edit self, id: Id, setup: Setup) {
@@ -196,6 +204,7 @@ fn Both.push(edit self, id: Id, time: Int) {
     expect @merger.push(id, item.time, item.value) == :late(item)
   } else {
     expect @merger.push(id, item.time, item.value) == :accepted
+    feed.accepted.push(time)
     @model.untaken.push(item)
     @model.reached.push((time, @model.ticks.size))
   }
@@ -291,6 +300,7 @@ fn Both.random_setup(self, edit rng: random.Rng, spans: [Int]) -> Setup {
     idle_after: if rng.below(4) == 0 { none } else { timeout },
     max_lead: if rng.below(4) == 0 { none } else { lead },
     max_jump: if not @limits_jumps or rng.below(4) == 0 { none } else { jump },
+    pause_above: if not @counts_items or rng.below(4) == 0 { none } else { rng.below(5) },
   }
 }
 
@@ -321,6 +331,7 @@ fn Both.run_random(edit self, edit rng: random.Rng, time: Int, elapsed: Int, spa
 fn long_run<Id: Key + Ordered + Copy + Owned>(ids: [Id], start: Int, seed: u64) {
   var both = Both<Id> { ids: copy ids, merger: Merger.new(), limits_jumps: each(false, true) }
   both.sets_limits = each(false, true)
+  both.counts_items = each(false, true)
   var rng = random.new(seed)
   for round in 0..300 {
     time = min(start + round / 3 + rng.below(8), latest)
@@ -352,6 +363,7 @@ test "runs across the whole range of times give what the model does" (seed: u64)
   spans = [0, longest / 2, longest]
   var both = Both<Int> { ids: [0, 1, 2], merger: Merger.new(), limits_jumps: each(false, true) }
   both.sets_limits = each(false, true)
+  both.counts_items = each(false, true)
   var rng = random.new(seed)
   for place in 0..3 { both.run(:join(place, both.random_setup(edit rng, spans))) }
   for round in 0..90 {
