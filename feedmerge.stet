@@ -67,7 +67,8 @@ pub type Merger<Id: Key + Ordered + Copy + Owned, T: Owned> {
   feeds: Map<Id, Feed>,
   // The `max_jump` of each feed that has one. In Feed, it would slow every pass over the feeds.
   max_jumps: Map<Id, Span>,
-  // A Tally for each feed that has a `pause_above`, kept out of Feed for the same reason.
+  // A Tally for each feed that has a `pause_above`, kept out of Feed for the same reason. A merge
+  // with none doesn't look here, since even a lookup in an empty Map would slow it.
   tallies: Map<Id, Tally>,
   backlog: backlog.Backlog<Id, T>,
   // The combined watermark. Everything before it has been released, so once `next` returns none,
@@ -328,7 +329,10 @@ pub inline fn Merger.push(edit self, id: Id, time: Moment, take value: T) -> Out
   } else {
     @backlog.add(item)
     @front.accept(time)
-    if edit @tallies.get(id) is some(tally) { tally.add(time, @watermark) }
+    if not @tallies.is_empty() and edit @tallies.get(id) is some(tally) {
+      tally.add(time, @watermark)
+    }
+
     :accepted
   }
 
@@ -410,8 +414,12 @@ pub fn Merger.tick(edit self, now: MonotonicTime) {
   @latest_tick = now
   @front.tick(now)
 
-  for id, edit feed in @feeds {
-    feed.tick(now, @watermark, has_too_many(@tallies, id, @watermark))
+  if @tallies.is_empty() {
+    for _, edit feed in @feeds { feed.tick(now, @watermark, has_too_many: false) }
+  } else {
+    for id, edit feed in @feeds {
+      feed.tick(now, @watermark, has_too_many(@tallies, id, @watermark))
+    }
   }
 
   advance(edit @watermark, edit @straggler, @feeds, @front.past_newest)
@@ -524,7 +532,7 @@ pub fn Merger.holdup(self) -> Id? {
 
 // Whether more than its `pause_above` of a feed's items are held.
 fn has_too_many<Id: Key>(tallies: Map<Id, Tally>, id: Id, combined: Moment) -> Bool {
-  tallies.get(id) is some(tally) and tally.is_over(combined)
+  not tallies.is_empty() and tallies.get(id) is some(tally) and tally.is_over(combined)
 }
 
 // Moves the combined watermark as far as the active feeds allow. If there are none, there's nothing

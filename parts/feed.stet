@@ -85,8 +85,8 @@ pub fn Feed.is_behind(self, combined: Moment) -> Bool { @is_active() and @waterm
 // A feed that isn't ahead is never paused, even with too many items held, since they can't be
 // released until it sends more.
 pub fn Feed.is_paused(self, combined: Moment, has_too_many: Bool) -> Bool {
-  @is_ahead_of(combined)
-    and (has_too_many or @max_lead is some(limit) and @watermark - combined > limit)
+  if has_too_many { return @is_ahead_of(combined) }
+  @is_active() and @max_lead is some(limit) and @watermark - combined > limit
 }
 
 pub fn Feed.status(self, combined: Moment, has_too_many: Bool) -> Status {
