@@ -1,6 +1,6 @@
 // Times ten million items through a merge, with few feeds and with many.
 
-import feedmerge { Learning, Limits, Merger, Options }
+import feedmerge { Count, Learning, Limits, Merger, Options }
 import random
 
 const item_count = 10_000_000
@@ -8,10 +8,10 @@ const item_count = 10_000_000
 // An item is sent each microsecond, and is up to `disorder` microseconds old. With no disorder the
 // feeds take turns, which is the slowest case, since each push comes from the feed that's furthest
 // behind.
-fn measure(feed_count: Int, disorder: Int) {
+fn measure(feed_count: Int, disorder: Int, pause_above: Count? = none) {
   var merger = Merger<Int, Int>.new(), rng = random.new(1), released = 0, late = 0, most_held = 0
   for id in 0..feed_count {
-    merger.join(id, Options { watermark: :learned(Learning { at_most: 10s }) })
+    merger.join(id, Options { watermark: :learned(Learning { at_most: 10s }), pause_above })
   }
 
   start = Clock.monotonic()
@@ -28,8 +28,9 @@ fn measure(feed_count: Int, disorder: Int) {
   if released + late != item_count { panic("every item is released or late") }
 
   nanoseconds = (Clock.monotonic() - start).micros() * 1000 / item_count
+  option = if pause_above is some(count) { ", pause_above {count}" } else { "" }
   Console.print(
-    "{feed_count} feeds, disorder {disorder} us: {nanoseconds} ns an item, {late} late, at most {most_held} held"
+    "{feed_count} feeds{option}, disorder {disorder} us: {nanoseconds} ns an item, {late} late, at most {most_held} held"
   )
 }
 
@@ -53,6 +54,8 @@ fn measure_held_up(name: Str, feed_count: Int, limits: Limits) {
 fn main() {
   for feed_count in [8, 1000] {
     for disorder in [0, 1000, 1_000_000] { measure(feed_count, disorder) }
+    measure(feed_count, 1000, pause_above: 100)
+    measure(feed_count, 1_000_000, pause_above: 100_000)
     measure_held_up("max_held 1000", feed_count, Limits { max_held: 1000 })
     measure_held_up("max_wait 1ms", feed_count, Limits { max_wait: 1ms })
   }

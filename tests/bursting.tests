@@ -1,4 +1,5 @@
 import feedmerge { Limits, Merger, Options, Policy, State }
+import random
 import sim
 import tasks
 import ./helpers { at, clock, drain, merger_of, send }
@@ -155,6 +156,43 @@ test "an idle feed isn't paused, until it wakes up ahead" {
   expect state_of(merger, "a") == :idle
   merger.declare("a", at(12))
   expect state_of(merger, "a") == :paused
+}
+
+// a has 3,000 items ready, from 10 seconds, and b's link is 20 seconds slow.
+test "a reader that obeys the pause gets through a burst with few items held, and none late" {
+  var merger = held_up(Options { ..counted, max_lead: 5m, pause_above: 1000 })
+  var sent = 0, taken = 0, most_held = 0
+  for now in 0..=31 {
+    if now >= 20 { merger.declare("b", at(now - 20)) }
+    loop {
+      while merger.next() is not none { taken += 1 }
+      most_held = max(most_held, merger.size())
+      if sent == min(now * 300, 3000) or merger.is_paused("a") { break }
+      expect merger.push("a", at(0) + sent * 10s / 3000, "") is :accepted
+      sent += 1
+    }
+  }
+
+  merger.leave("a")
+  while merger.next() is not none { taken += 1 }
+  expect most_held == 1001 and taken == 3000
+}
+
+test "a reader that obeys the pauses reads every feed to its end" (seed: u64) {
+  var merger = Merger<Int, Int>.new(), rng = random.new(seed), sent = [0; 3]
+  for id in 0..3 {
+    merger.join(id, Options { watermark: :fixed_lag(rng.below(6) * 1s), pause_above: rng.below(4) })
+  }
+
+  while not merger.feed_ids().is_empty() {
+    readable = merger.feed_ids().filter(id => not merger.is_paused(id))
+    id = rng.choice(readable) else panic("the merge has stalled")
+    expect merger.push(id, at(sent[id] / (id + 1)), 0) is :accepted
+    sent[id] += 1
+    if sent[id] == 40 { merger.leave(id) }
+  }
+
+  for _ in 0..120 { expect merger.next() is not none }
 }
 
 fn with_pause_above(count: Int) -> Options { Options { pause_above: count } }

@@ -100,3 +100,21 @@ test "removing max_wait and setting it again stays cheap while many items are he
 
   expect merger.forced() == 0
 }
+
+test "pause_above stays cheap while many items are held, and then untaken" {
+  half = item_count / 2
+  var merger = Merger<Int, Int>.new()
+  for id in 0..feed_count { merger.join(id) }
+  merger.join(-1, Options { watermark: :fixed_lag(0s), pause_above: half })
+  for seconds in reverse 0..item_count {
+    expect merger.push(-1, at(seconds), 0) is :accepted
+    expect merger.is_paused(-1) == (merger.size() > half)
+  }
+
+  for held in reverse 0..item_count {
+    merger.set_limits(Limits { max_held: held })
+    expect (merger.status(-1)?.state == :paused) == (held > half)
+  }
+
+  expect merger.size() == item_count
+}
