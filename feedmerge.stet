@@ -10,7 +10,7 @@
 pub module
 
 import ./parts/backlog
-import ./parts/feed as feeds { Feed }
+import ./parts/feed as feeds { Feed, count_held }
 import ./parts/front { Front }
 import ./parts/lag
 import ./parts/limiter { Limiter }
@@ -83,6 +83,8 @@ pub type Merger<Id: Key + Ordered + Copy + Owned, T: Owned> {
 }
   claim every id, feed in @feeds { @max_jumps.get(id) == feed.options.max_jump }
   claim every id, _ in @max_jumps { @feeds.has(id) }
+  claim every id, feed in @feeds { is_tally_of(@tallies.get(id), feed, @watermark) }
+  claim every id, _ in @tallies { @feeds.has(id) }
 
   // `past_newest` is just past the newest waiting item, unless that has been released already.
   claim every entry in @waiting() { entry.item.time < @front.past_newest }
@@ -134,7 +136,7 @@ pub type Merger<Id: Key + Ordered + Copy + Owned, T: Owned> {
 
   // No silence is being timed for a paused feed, so it has its whole timeout when it resumes.
   claim every _, feed in @feeds {
-    if is_past_its_lead(feed, @watermark) { feed.activity is :heard }
+    if should_pause(feed, @watermark) { feed.activity is :heard }
   }
 
   // Only `tick` sets a feed aside, or starts to time its silence.
@@ -165,7 +167,9 @@ pub type Merger<Id: Key + Ordered + Copy + Owned, T: Owned> {
   claim every pub method except [push] {
     every id, was in old @feeds {
       if @feeds.get(id) is some(feed) {
-        feed.newest == was.newest and identical(feed.learner, was.learner)
+        feed.newest == was.newest
+          and identical(feed.learner, was.learner)
+          and feed.accepted == was.accepted
       }
     }
   }
@@ -221,6 +225,7 @@ pub fn Merger.join(edit self, id: Id, options: Options = Options {}) fails Refus
       and feed.watermark == beginning_of_time
       and feed.newest == beginning_of_time
       and (if feed.learner is some(learner) { learner.disorders.size == 0 })
+      and feed.accepted.size == 0
       and feed.activity is :heard
   }
 
@@ -311,6 +316,12 @@ pub inline fn Merger.push(edit self, id: Id, time: Moment, take value: T) -> Out
       and learner.disorders == before.disorders + [max(was.newest - time, 0s)]
   }
 
+  // Only an item that's accepted counts toward `pause_above`.
+  claim if succeeds and (old @feeds).get(id) is some(was) {
+    @feeds.get(id) is some(sender)
+      and sender.accepted == if result is :accepted { was.accepted + [time] } else { was.accepted }
+  }
+
   claim are_same_except(id, @feeds, old @feeds)
 
   edit feed = @feeds.get(id) else fail :unknown_feed
@@ -329,6 +340,7 @@ pub inline fn Merger.push(edit self, id: Id, time: Moment, take value: T) -> Out
   } else {
     @backlog.add(item)
     @front.accept(time)
+    feed.accept(time)
     if not @tallies.is_empty() and edit @tallies.get(id) is some(tally) {
       tally.add(time, @watermark)
     }
@@ -394,7 +406,7 @@ pub fn Merger.tick(edit self, now: MonotonicTime) {
   } else {
     every id, was in old @feeds {
       @feeds.get(id) is some(feed) and match was.activity {
-        :heard => if is_past_its_lead(was, old @watermark) {
+        :heard => if should_pause(was, old @watermark) {
           feed.activity is :heard
         } else {
           feed.activity == :silent_since(now)
@@ -413,13 +425,12 @@ pub fn Merger.tick(edit self, now: MonotonicTime) {
   if now < @latest_tick { return }
   @latest_tick = now
   @front.tick(now)
+  prove @front.time() == (old @front).time()
+  prove @front.still_since() == ((old @front).still_since() else now)
 
-  if @tallies.is_empty() {
-    for _, edit feed in @feeds { feed.tick(now, @watermark, has_too_many: false) }
-  } else {
-    for id, edit feed in @feeds {
-      feed.tick(now, @watermark, has_too_many(@tallies, id, @watermark))
-    }
+  time_silences(edit @feeds, @tallies, now, @watermark)
+  prove every _, feed in @feeds {
+    if should_pause(feed, @watermark) { feed.activity is :heard }
   }
 
   advance(edit @watermark, edit @straggler, @feeds, @front.past_newest)
@@ -427,6 +438,7 @@ pub fn Merger.tick(edit self, now: MonotonicTime) {
   @limiter.tick(edit @watermark, edit @backlog, @front.past_newest, now)
   prove @backlog.count_from(old @watermark) == backlog_before.count_from(old @watermark)
   prove @backlog.count_from(@watermark) <= @backlog.count_from(old @watermark)
+  proof pauses_nobody(@feeds, old @watermark, @watermark)
 }
 
 // Replaces both limits, which take effect at once. Loosening one takes nothing back. Changing
@@ -485,7 +497,7 @@ pub fn Merger.feed_ids(self) -> List<Id> {
 pub fn Merger.status(self, id: Id) -> Status? {
   claim (result is none) == not @feeds.has(id)
   claim if result is some(status) and @feeds.get(id) is some(feed) {
-    (status.state is :paused) == is_past_its_lead(feed, @watermark)
+    (status.state is :paused) == should_pause(feed, @watermark)
       and (status.state is :idle) == (feed.activity is :idle)
       and status.watermark == feed.watermark
       and match feed.options.watermark {
@@ -502,7 +514,7 @@ pub fn Merger.status(self, id: Id) -> Status? {
 // it's ahead with more than its `pause_above` of items held. Items that were already on their way
 // can still be pushed.
 pub fn Merger.is_paused(self, id: Id) -> Bool {
-  claim result == (@feeds.get(id) is some(asked) and is_past_its_lead(asked, @watermark))
+  claim result == (@feeds.get(id) is some(asked) and should_pause(asked, @watermark))
 
   @feeds.get(id) is some(feed)
     and feed.is_paused(@watermark, has_too_many(@tallies, id, @watermark))
@@ -528,6 +540,28 @@ pub fn Merger.holdup(self) -> Id? {
   @feeds
     .filter_map((id, feed) => if feed.is_active() and feed.watermark == lowest { id } else { none })
     .min()
+}
+
+// Gives a tick to every feed.
+fn time_silences<Id: Key>(
+  edit all: Map<Id, Feed>,
+  tallies: Map<Id, Tally>,
+  now: MonotonicTime,
+  combined: Moment,
+) {
+  proved require every id, feed in all { is_tally_of(tallies.get(id), feed, combined) }
+  claim every id, _ in all { (old all).has(id) }
+  claim every id, was in old all {
+    all.get(id) is some(feed) and feed.is_ticked(was, now, should_pause(was, combined))
+  }
+
+  if tallies.is_empty() {
+    for _, edit feed in all { feed.tick(now, combined, has_too_many: false) }
+  } else {
+    for id, edit feed in all {
+      feed.tick(now, combined, has_too_many(tallies, id, combined))
+    }
+  }
 }
 
 // Whether more than its `pause_above` of a feed's items are held.
@@ -629,11 +663,37 @@ spec fn is_raised_to(time: Moment, now: Front, before: Front) -> Bool {
     and now.still_since() == if time > before.time() { none } else { before.still_since() }
 }
 
-// The rule for pausing, in terms of the lead that the caller gave. Its sum is exact, not clamped.
-spec fn is_past_its_lead(feed: Feed, combined: Moment) -> Bool {
+// The rule for pausing, in terms of the options that the caller gave.
+spec fn should_pause(feed: Feed, combined: Moment) -> Bool {
   feed.activity is not :idle
-    and feed.options.max_lead is some(lead)
+    and (is_past_its_lead(feed, combined)
+      or feed.watermark > combined and is_past_its_count(feed, combined))
+}
+
+// Its sum is exact, not clamped.
+spec fn is_past_its_lead(feed: Feed, combined: Moment) -> Bool {
+  feed.options.max_lead is some(lead)
     and feed.watermark.micros() > combined.micros() + lead.micros()
+}
+
+spec fn is_past_its_count(feed: Feed, combined: Moment) -> Bool {
+  feed.options.pause_above is some(limit) and count_held(feed.accepted, combined) > limit
+}
+
+// Moving the combined watermark forward can only resume feeds.
+proof fn pauses_nobody<Id: Key>(all: Map<Id, Feed>, from: Moment, to: Moment) {
+  require from <= to
+  claim every _, feed in all {
+    if should_pause(feed, to) { should_pause(feed, from) }
+  }
+}
+
+// Whether a feed has a Tally of its accepted items, or else has no `pause_above`.
+spec fn is_tally_of(found: Tally?, feed: Feed, combined: Moment) -> Bool {
+  tally = found else return feed.options.pause_above is none
+  feed.options.pause_above == tally.limit
+    and tally.times == feed.accepted
+    and tally.last_combined <= combined
 }
 
 // Whether every feed but one is just as it was, and no other has come or gone.

@@ -46,6 +46,8 @@ pub type Feed {
   idle_after: Span?,
   max_lead: Span?,
   pub readonly activity: Activity = :heard,
+  // The time of each item that has been accepted since it joined. This too is only for claims.
+  pub readonly accepted: ProofOnly<List<Moment>> = proof_only([]),
 }
   claim @idle_after == @options.idle_after and @max_lead == @options.max_lead
   claim match @options.watermark {
@@ -116,6 +118,8 @@ pub fn Feed.observe(edit self, time: Moment) {
   }
 }
 
+pub fn Feed.accept(edit self, time: Moment) { @accepted = proof_only(@accepted + [time]) }
+
 pub fn Feed.tick(edit self, now: MonotonicTime, combined: Moment, has_too_many: Bool) {
   // A paused feed is silent because it was asked to be, so that time isn't held against it.
   if @is_paused(combined, has_too_many) { return }
@@ -127,4 +131,21 @@ pub fn Feed.tick(edit self, now: MonotonicTime, combined: Moment, has_too_many: 
     }
     :idle => {}
   }
+}
+
+// Whether a tick has timed the feed's silence, unless it was paused, and changed nothing else.
+pub spec fn Feed.is_ticked(self, was: Feed, now: MonotonicTime, was_paused: Bool) -> Bool {
+  activity: Activity = match was.activity {
+    _ if was_paused => was.activity
+    :heard => :silent_since(now)
+    :silent_since(start) if was.options.idle_after is some(limit) and now - start >= limit => :idle
+    else => was.activity
+  }
+
+  identical(self, Feed { ..was, activity })
+}
+
+// How many of the items with these times haven't been released.
+pub spec fn count_held(times: [Moment], combined: Moment) -> Int {
+  times.count(time => time >= combined)
 }
