@@ -516,6 +516,11 @@ pub fn Merger.status(self, id: Id) -> Status? {
 pub fn Merger.is_paused(self, id: Id) -> Bool {
   claim result == (@feeds.get(id) is some(asked) and should_pause(asked, @watermark))
 
+  // No feed is told to wait while the combined watermark is waiting for it.
+  claim if result {
+    @feeds.get(id) is some(asked) and asked.watermark > @watermark
+  }
+
   @feeds.get(id) is some(feed)
     and feed.is_paused(@watermark, has_too_many(@tallies, id, @watermark))
 }

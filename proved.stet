@@ -2,6 +2,7 @@
 // can't import it.
 
 import ./feedmerge { Item, Limits, Merger, Options, Status, beginning_of_time }
+import ./parts/feed as feeds { count_held }
 
 pub type Step =
   | join(Int, Options)
@@ -86,6 +87,7 @@ pub data History {
   options: Options,
   newest: Moment = beginning_of_time,
   declared: Moment = beginning_of_time,
+  accepted: List<Moment> = [],
   // The first tick since it was last heard, or was seen to be paused. A stale one doesn't count.
   silent_from: MonotonicTime? = none,
 }
@@ -117,6 +119,12 @@ pub fn watch(watched: Int, steps: [Step]) -> Watch {
     result.merger.status(watched) is some(status) and is_fair(status, history, result.clock)
   } else {
     result.merger.status(watched) is none
+  }
+
+  // A feed isn't paused for items that aren't its own, or were handed back, or have been released.
+  // Nor does one that's ahead run on with too many held.
+  claim if result.history is some(history) and result.merger.status(watched) is some(status) {
+    is_paused_fairly(status, history, result.merger.watermark)
   }
 
   var state = Watch { merger: Merger.new() }
@@ -154,8 +162,10 @@ fn watch_step(edit state: Watch, watched: Int, step: Step) {
         state.note(time)
       }
 
+      prove matches_front(state)
       if id == watched and is_believed and edit state.history is some(history) {
         history.newest = max(history.newest, time)
+        if outcome is :accepted { history.accepted.push(time) }
         history.silent_from = none
       }
     }
@@ -163,6 +173,7 @@ fn watch_step(edit state: Watch, watched: Int, step: Step) {
       state.merger.declare(id, time)
       state.furthest = max(state.furthest, time)
       state.note(time)
+      prove matches_front(state)
       if id == watched and edit state.history is some(history) {
         history.declared = max(history.declared, time)
         history.silent_from = none
@@ -177,6 +188,7 @@ fn watch_step(edit state: Watch, watched: Int, step: Step) {
       if now >= state.clock { state.still_from = state.still_from else now }
       state.merger.tick(now)
       state.clock = max(state.clock, now)
+      prove matches_front(state)
     }
     :set_limits(limits) => state.merger.set_limits(limits)
     :next => _ = state.merger.next()
@@ -205,6 +217,19 @@ pub spec fn is_fair(status: Status, history: History, clock: MonotonicTime) -> B
     } else {
       not is_overdue(history, clock)
     }
+}
+
+pub spec fn is_paused_fairly(status: Status, history: History, combined: Moment) -> Bool {
+  lead = status.watermark.micros() - combined.micros()
+  held = history.accepted.count(time => time >= combined)
+  is_within_both = (if history.options.max_lead is some(most) { lead <= most.micros() })
+    and if history.options.pause_above is some(most) { held <= most }
+
+  match status.state {
+    :paused => lead > 0 and not is_within_both
+    :running => lead <= 0 or is_within_both
+    :idle => true
+  }
 }
 
 // Whether a watermark is what the feed declared, or trails its newest item by a lag that it allows.
@@ -238,19 +263,23 @@ spec fn is_within_reach(state: Watch) -> Bool {
 }
 
 spec fn matches_history(state: Watch, watched: Int) -> Bool {
-  if state.merger.clock() != state.clock { return false }
-  front = state.merger.reached()
-  if front.time() != state.front or front.still_since() != state.still_from { return false }
+  if state.merger.clock() != state.clock or not matches_front(state) { return false }
   history = state.history else return not state.merger.members().has(watched)
   state.merger.members().get(watched) is some(feed)
     and feed.options == history.options
     and feed.newest == history.newest
+    and feed.accepted == history.accepted
     and is_promised(feed.watermark, history)
     and match feed.activity {
       :heard => history.silent_from is none
       :silent_since(start) => history.silent_from == start and not is_overdue(history, state.clock)
       :idle => has_timed_out(history, state.clock)
     }
+}
+
+spec fn matches_front(state: Watch) -> Bool {
+  front = state.merger.reached()
+  front.time() == state.front and front.still_since() == state.still_from
 }
 
 // The laws below are about the opposite harm, of a `max_jump` that locks true items out.
@@ -380,4 +409,31 @@ pub fn stays_within(limits: Limits, from: MonotonicTime, to: MonotonicTime, step
   }
 
   merger.forced()
+}
+
+// The law below is about the harm of pausing a feed for what the others do.
+
+// Returns whether a feed that's free to send still is, after any call but its own push or
+// declaration.
+pub fn stays_free(edit merger: Merger<Int, Int>, watched: Int, step: Step) -> Bool {
+  proved require not merger.is_paused(watched)
+  proved require if step is :push(id, _) | :declare(id, _) { id != watched }
+  claim if succeeds { result }
+
+  if step is :set_limits(limits) { merger.set_limits(limits) } else { call(edit merger, step) }
+  prove merger.watermark >= (old merger).watermark
+  prove if merger.members().get(watched) is some(feed) {
+    feed.watermark == beginning_of_time
+      or (old merger).members().get(watched) is some(was)
+        and feed.options == was.options
+        and feed.watermark == was.watermark
+        and feed.accepted == was.accepted
+        and (was.is_active() or not feed.is_active())
+  }
+
+  prove if (old merger).members().get(watched) is some(was) {
+    count_held(was.accepted, merger.watermark) <= count_held(was.accepted, (old merger).watermark)
+  }
+
+  not merger.is_paused(watched)
 }
