@@ -13,6 +13,7 @@ fn main() {
     watermark: :learned(Learning { at_least: 2s, at_most: 1m }),
     idle_after: 30s,
     max_lead: 5m,
+    pause_above: 10_000,
     max_jump: 10m,
   }
 
@@ -84,10 +85,11 @@ A `Merger<Id, T>` holds values of any type T. A feed's Id can be a Text, an Int 
 | `watermark: :fixed_lag(5s)` | It trails the feed's newest item by that much. |
 | `watermark: :learned(Learning { at_most: 1m })` | It trails by the worst disorder among the feed's recent items, late ones included, kept between `at_least` (0s by default) and `at_most`. A disorder is remembered for one to two times `window` items (1,000 by default). |
 | `idle_after: 30s` | After this much silence the feed is set aside, until it next pushes or declares. Silence is timed from the first `tick` that finds it, and not while the feed is paused. By default a feed is waited for forever. |
-| `max_lead: 5m` | The feed is paused while its watermark is more than this far past the combined one. So at the start it's paused until every active feed has a watermark. By default it's never paused. |
+| `max_lead: 5m` | The feed is paused while its watermark is more than this far past the combined one. So at the start it's paused until every active feed has a watermark. By default it may run any distance ahead. |
+| `pause_above: 10_000` | The feed is paused while more than this many of its own items are held, unless the merge is waiting for it (see Bursts). With a `max_lead` too, it resumes when neither gives a reason. By default there's no such count. |
 | `max_jump: 10m` | An item is handed back if it's more than this far past the front, plus the front's standstill (see below). By default every time is believed. |
 
-A negative duration, a `window` below 1 or an `at_least` above `at_most` is a bug in the caller, and panics.
+A negative duration or `pause_above`, a `window` below 1 or an `at_least` above `at_most` is a bug in the caller, and panics.
 
 ## Limits
 A feed that's alive but behind holds everything up. `set_limits` takes a `Limits`, which bounds that for the whole merge. An item is *held* from when it's accepted until it's released, whether its feed is running, paused, idle or gone. One that's released but not taken isn't held.
@@ -105,6 +107,18 @@ What they cost:
 - **The items of a feed that stays further behind than the limits allow are late.** A limit can't tell a slow feed from a fast one. So one fast clock, or a wrong time that's believed, can make the *other* feeds' items late, even while those feeds are active. `max_jump` guards against a wild time (see below), and a rising `forced()` tells you that a limit is at work.
 - **The interval between ticks adds to `max_wait`, up to twice.** A wait doesn't start until the next tick, and isn't found to be over until a tick either. With a tick each second and a `max_wait` of 2.5 s, an item can be held for up to 4 s. With no ticks, `max_wait` does nothing.
 - **`max_held` doesn't count released items.** They take memory until you call `next`.
+
+## Bursts
+`max_lead` measures time, so it doesn't see a feed that sends many items in a short span. `pause_above` counts the feed's held items instead. The reason to pause ends as soon as no more than that many are held, however they were released, and whether or not they've been taken. Items that were handed back don't count, and a feed that leaves and joins again starts from zero.
+
+| | `pause_above` | `max_held` |
+|-|-|-|
+| It counts | One feed's held items | All of the held items |
+| With too many, it | Asks you to stop reading that feed | Releases the earliest, without waiting for the feeds |
+| The cost | The busy feed's items wait at their source | A slower feed's items can be late |
+| Is it a hard bound? | No. A paused feed's pushes are still accepted | Yes |
+
+**A feed that the merge is waiting for is never paused,** however many of its items are held. That's any feed whose watermark isn't past the combined one, including the holdup. Its items can't be released until it sends more, so pausing it would stall the merge. So a feed can go over its `pause_above` by what it sends within its lag, or between its declarations. For a hard bound as well, set a `max_held` that's well above the sum of the feeds' counts.
 
 ## Wrong timestamps
 Without a `max_jump`, an item from the year 3000 is believed, and can keep its feed paused. As soon as no other active feed holds the combined watermark back, it can follow, and then everything is late. With a `max_wait`, that happens when the item's wait is over, even if other feeds are active. **So give a `max_jump` to every feed whose times you don't trust,** since one without it can do that to them all.
@@ -125,10 +139,11 @@ No rule can always tell a wrong time from a true one. These get through:
 ## Things to know
 - An item is released when the combined watermark is *after* its time, since until then another item could tie with it.
 - When every feed is idle or has left, all the items are released, and the combined watermark moves just past the newest.
-- Without a `max_held`, nothing limits how many items are held. To keep that low without making items late, set `max_lead` and obey `is_paused`. That only looks at watermarks, so a `:declared` feed has to declare as it goes, or it's never paused.
+- Without a `max_held`, nothing limits how many items are held. To keep that low without making items late, set `max_lead` or `pause_above`, and obey `is_paused`. Both only pause a feed whose watermark is ahead, so a `:declared` feed has to declare as it goes, or it's never paused.
 - **Read the clock as you call `tick`,** and not before a wait. An old reading can cut a feed's timeout, or an item's wait, short by its age.
 - A feed that you don't read looks silent. If your own loop has been held up, push what has arrived from every feed that isn't paused before you tick.
 - A push or a `next` takes time in proportion to the logarithm of the items that haven't been taken. With limits that's an average, since one call can release many items. `tick`, `holdup` and `leave` look at every feed, and so does a push or a declaration with which a feed gets past the combined watermark, or wakes up past it, unless another feed is known to be still behind. In bench/main.stet, an item takes under 0.1 µs with 8 feeds, 0.4 µs with half a million items held, and 1 µs when 1,000 feeds take strict turns. When a limit releases every item and none is taken, it's 0.1 to 0.2 µs.
+- `is_paused` and `status` take the same time however many items are held. For a feed with a `pause_above`, the merge keeps up to that many times plus one, and no more than the feed has ever had held at once. A push also takes time in proportion to the logarithm of that number. In the benchmark that adds 20 to 50 ns with a count of 100, and nearly doubles the time with half a million items held and counted.
 - `max_wait` keeps at most one small record for each item that was held at the latest tick, however often you tick.
 
 ## What's proved
@@ -139,6 +154,7 @@ Of any run of calls, whatever its limits (proved.stet):
 - An item is never too far ahead just after its time was declared. Nor is it after a quiet spell between two ticks that aren't stale, if it's past the item that was believed before them by no more than the time between them.
 - A feed's watermark is the later of what it has declared and, if it has a lag, its newest item less a lag that its options allow.
 - A feed is idle only if it was given a timeout, and the clock has advanced by that much since the first tick after it was last heard or paused. A later tick that finds that time used up does set it aside. Ticks that go backward don't count.
+- A feed is paused exactly when the rule under Pausing below says so, counting the items that it has had accepted since it last joined.
 - If you tick just after an item is accepted and leave the limits alone, it has been released by any tick that's `max_wait` later, whatever the feeds do in between.
 - No item is forced out of a run whose limits are set at the start, if its ticks span less than `max_wait` and it has at most `max_held` calls.
 
@@ -151,7 +167,7 @@ Of each call:
 - **A feed's watermark** never goes backward while the feed is in the merge. A push raises it to the feed's newest item less its lag, and no further, and a declaration to the time declared. Nothing else moves it.
 - **A learned lag** stays within its limits. Within them, it covers an item's disorder for `window` more items, and is no longer than the worst among the last two windows' worth.
 - **Joining and leaving.** `join` adds a feed with the options that it was given, which never change, and `leave` removes it. A call for one feed leaves the others' watermarks, lags, options and silences alone.
-- **Pausing.** A feed is paused exactly when it's active, and its watermark is more than its `max_lead` past the combined one. `holdup` names the active feed with the lowest watermark, and that feed is never paused.
+- **Pausing.** A feed is paused exactly when it's active, its watermark is past the combined one, and either it's past by more than its `max_lead` or more than its `pause_above` of its items are held. Only its own push or declaration can start a pause. `holdup` names the active feed with the lowest watermark, and that feed is never paused.
 - **Idling.** Only `tick` sets a feed aside, and it does so exactly when a silence that an earlier tick found has reached the feed's `idle_after`. A push or a declaration ends a silence, none is timed while a feed is paused, and a stale tick changes nothing.
 - **Reports.** `status`, `is_paused`, `size` and `feed_ids` report that same state.
 - **Refusals.** A call is refused only for a feed that's unknown or has already joined, or for an item at the very last Moment. The failure says which, and the call changes nothing.
@@ -163,13 +179,14 @@ Of each call:
 - They say nothing about speed or memory.
 
 ### Checked at run time
-A negative duration or `max_held`, a `window` below 1 or an `at_least` above `at_most` panics where the options or limits are built. The counters of items are checked for overflow, which would take more than 2^56 items.
+A negative duration, `max_held` or `pause_above`, a `window` below 1 or an `at_least` above `at_most` panics where the options or limits are built. The counters of items are checked for overflow, which would take more than 2^56 items.
 
 ### Only tested
 - Exactly when, between one window and two, a disorder is forgotten.
 - Whole runs with Text and compound ids.
 - The defaults of the options, and of a field that's left out of `Limits`.
-- Which pushes and declarations avoid looking at every feed, and that limits stay cheap when nothing is taken (tests/scale.tests).
-- That ticks don't use up memory (parts/limiter.tests).
+- Which pushes and declarations avoid looking at every feed, that limits stay cheap when nothing is taken, and that `pause_above` does when many items are held (tests/scale.tests).
+- That ticks don't use up memory (parts/limiter.tests), and how many times `pause_above` keeps (parts/tally.tests).
+- That a reader who obeys the pauses gets to the end of every feed (tests/bursting.tests).
 
 The first two are compared with a slow model (tests/model.tests). It also tries times, lags, leads, jumps, timeouts and waits up to the ends of their ranges, and a clock that goes backward.

@@ -16,17 +16,18 @@ release_with() {
   cd user
   stet add "$package" local/feedmerge
   cat > src/main.stet <<END
-import local/feedmerge { Limits, Merger }
+import local/feedmerge { Limits, Merger, Options }
 
 pub data Reading { name: Text, level: F64 }
 
 fn main() {
   var merger = Merger<$1, $3>.new()
-  merger.join($2)
+  merger.join($2, Options { pause_above: 1 })
   merger.set_limits(Limits { max_wait: 0s, max_held: 1 })
   for n in 0..3 { _ = merger.push($2, Moment.from_seconds(n), $4) }
   merger.declare($2, Moment.from_seconds(1))
   merger.tick(Clock.monotonic())
+  Console.print("{merger.is_paused($2)} {merger.status($2) is none}")
   merger.leave($2)
   while merger.next() is some(item) { Console.print("{item.time} {merger.forced()}") }
 }
