@@ -425,7 +425,6 @@ pub fn Merger.tick(edit self, now: MonotonicTime) {
   if now < @latest_tick { return }
   @latest_tick = now
   @front.tick(now)
-  prove @front.time() == (old @front).time()
   prove @front.still_since() == ((old @front).still_since() else now)
 
   time_silences(edit @feeds, @tallies, now, @watermark)

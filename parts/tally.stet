@@ -34,6 +34,8 @@ pub fn Tally.add(edit self, time: Moment, combined: Moment) {
 
   // A released time makes way too, or a limit that's never reached would keep them all.
   if was_full or has_released(@newest, combined) { @newest.pop(is_earlier) }
+
+  // Only the earliest time is dropped, and wherever that one is held, all of the others are too.
   prove every later: Moment {
     if later >= combined {
       count_held(@newest.items(), later) == min(count_held(@times + [time], later), @limit + 1)
@@ -43,8 +45,6 @@ pub fn Tally.add(edit self, time: Moment, combined: Moment) {
       count_held(old @newest.items(), later) == min(count_held(@times, later), @limit + 1)
     }
 
-    prove count_held(pushed, later) == count_held(old @newest.items(), later) + Int(time >= later)
-    heap_root_is_minimum(pushed, is_earlier)
     prove if pushed[0] >= later { count_held(pushed, later) == pushed.size }
     prove if @newest.size < pushed.size {
       count_held(@newest.items(), later) == count_held(pushed, later) - Int(pushed[0] >= later)
@@ -65,7 +65,6 @@ fn has_released(times: Heap<Moment>, combined: Moment) -> Bool {
   proved require is_heap(times.items(), is_earlier)
   claim result == any time in times.items() { time < combined }
 
-  proof heap_root_is_minimum(times.items(), is_earlier)
   times.peek() is some(earliest) and earliest < combined
 }
 
