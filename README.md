@@ -173,7 +173,7 @@ Of each call:
 - **Refusals.** A call is refused only for a feed that's unknown or has already joined, or for an item at the very last Moment. The failure says which, and the call changes nothing.
 
 ### Where the proofs stop
-- They're checked for the types that this package uses. The laws about runs are for Int ids and values, and each call's claims are for Int, Text or both. Other types run the same code, but aren't proved here. Your own release proves the calls' claims again for your types, and slow/user_types.sh tries that with a few.
+- They're checked for the types that this package uses. The laws about runs are for Int ids and values, and each call's claims are for Int, Text or both. Other types run the same code, but aren't proved here. Your own release proves some of the claims again for your types, and slow/user_types.sh tries that with a few.
 - They cover calls that return, and rely on the claims of Stet's standard library.
 - They take your declarations, your clock and the timestamps that aren't too far ahead as given. A stale reading is only recognized if an earlier tick had a later one.
 - They say nothing about speed or memory.
