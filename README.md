@@ -105,6 +105,7 @@ In every call the other rules act first, and `forced()` counts only what a limit
 
 What they cost:
 - **The items of a feed that stays further behind than the limits allow are late.** A limit can't tell a slow feed from a fast one. So one fast clock, or a wrong time that's believed, can make the *other* feeds' items late, even while those feeds are active. `max_jump` guards against a wild time (see below), and a rising `forced()` tells you that a limit is at work.
+- **A limit can overtake a paused feed.** The items that you left unread can then be late, even though the feed sent them on time.
 - **The interval between ticks adds to `max_wait`, up to twice.** A wait doesn't start until the next tick, and isn't found to be over until a tick either. With a tick each second and a `max_wait` of 2.5 s, an item can be held for up to 4 s. With no ticks, `max_wait` does nothing.
 - **`max_held` doesn't count released items.** They take memory until you call `next`.
 
@@ -124,9 +125,11 @@ What they cost:
 Without a `max_jump`, an item from the year 3000 is believed, and can keep its feed paused. As soon as no other active feed holds the combined watermark back, it can follow, and then everything is late. With a `max_wait`, that happens when the item's wait is over, even if other feeds are active. **So give a `max_jump` to every feed whose times you don't trust,** since one without it can do that to them all.
 
 - The *front* is the latest time that any feed has had accepted or has declared, including feeds that have left. While it's still at `beginning_of_time`, no item is too far ahead.
-- Its *standstill* runs from the first `tick` after it last moved to the latest one. So as long as you tick, live feeds carry on by themselves after a quiet night.
+- Its *standstill* runs from the first `tick` after it last moved to the latest one. So as long as you tick, live feeds carry on by themselves after a quiet night, unless something old arrives first (see below).
 - An item's *allowance* is its feed's `max_jump` plus the standstill. If it's past the front by more than that, `push` hands it back as `:too_far(item)`. That changes nothing and isn't a sign of life, and you may push the item again later.
 - To confirm a real jump, `declare` a time within `max_jump` of the item, and push it again. A declaration also raises the feed's watermark, so choose a time before which you expect nothing more from that feed.
+
+**Any move of the front ends its standstill, however small.** If the first item after a quiet night is a delayed one that moves the front by a second, every live item is then too far ahead, and ticking won't cure that. Declare a current time that you trust, and push those items again.
 
 No rule can always tell a wrong time from a true one. These get through:
 
@@ -147,35 +150,41 @@ No rule can always tell a wrong time from a true one. These get through:
 - `max_wait` keeps at most one small record for each item that was held at the latest tick, however often you tick.
 
 ## What's proved
+An item is *waiting* from when it's accepted until `next` takes it. A tick is *stale* if an earlier one had a later time. A stale tick changes nothing, and doesn't count as a tick below.
+
 Of any run of calls, whatever its limits (proved.stet):
 - Items come out by time, then by feed, and then in the order they were pushed. Each accepted item has come out once, or is still waiting.
-- The combined watermark is never beyond both the latest time that was declared and one microsecond past the newest item that was accepted.
-- An item is too far ahead exactly when the rule above says so, by the front and the standstill that the earlier calls give. Such an item doesn't count as its feed's newest, or as hearing from the feed.
-- An item is never too far ahead just after its time was declared. Nor is it after a quiet spell between two ticks that aren't stale, if it's past the item that was believed before them by no more than the time between them.
+- The combined watermark never goes beyond what the feeds have sent. At most, it's the latest declared time or one microsecond past the newest accepted item, whichever is later.
+- An item is too far ahead exactly when it's past the front by more than its allowance (see Wrong timestamps). It then doesn't count as its feed's newest item, or as a sign of life.
+- An item is never too far ahead just after its time was declared.
+- The first item after a quiet spell isn't too far ahead, if it's past the last accepted item by no more than the time between the spell's first and last ticks. That doesn't cover the items after it, or a spell in which a declaration moved the front.
 - A feed's watermark is the later of what it has declared and, if it has a lag, its newest item less a lag that its options allow.
-- A feed is idle only if it was given a timeout, and the clock has advanced by that much since the first tick after it was last heard or paused. A later tick that finds that time used up does set it aside. Ticks that go backward don't count.
-- A feed is paused exactly when the rule under Pausing below says so, counting the items that it has had accepted since it last joined.
-- If you tick just after an item is accepted and leave the limits alone, it has been released by any tick that's `max_wait` later, whatever the feeds do in between.
-- No item is forced out of a run whose limits are set at the start, if its ticks span less than `max_wait` and it has at most `max_held` calls.
+- A feed is idle only if it has been silent for its whole `idle_after`, timed from the first tick after it was last heard or paused. A later tick that finds that time used up does set it aside.
+- A feed is paused exactly as Pausing says below. Only the items accepted since it last joined count.
+- If you tick just after an item is accepted and leave the limits alone, it has been released by any tick that's `max_wait` later, whatever the feeds do.
+- Limits that are set at the start force nothing out of a run that's too short to reach them: one whose ticks span less than `max_wait`, and that has at most `max_held` calls.
 
 Of each call:
-- **Items.** An item is handed back as late, unchanged, exactly when it's behind the combined watermark. `next` returns an item exactly when one that's waiting is before that watermark.
-- **Jumps.** An item that's too far ahead is handed back unchanged, and leaves the whole Merger just as it was. What's said of a push below is about the other pushes.
-- **The combined watermark** never goes backward, and only a limit moves it past an active feed's watermark. If no active feed is holding it, then none is active and every item is released. With none active, it moves only to just past the newest waiting item.
-- **Limits.** Afterward, no held item's wait has reached `max_wait`, and at most `max_held` items are held. If the combined watermark has moved further than the feeds allow, it's one microsecond past an item whose wait has reached `max_wait`, or that couldn't be held without exceeding `max_held`. `forced()` grows by exactly the items that this extra move released.
-- **Waits.** A tick that isn't stale starts the wait of each item that has none, if there's a `max_wait`. Removing `max_wait` forgets them, and nothing else changes when one started. A new merge has no limits, and only `set_limits` changes them. It leaves every feed's watermark, lag and silence alone.
-- **A feed's watermark** never goes backward while the feed is in the merge. A push raises it to the feed's newest item less its lag, and no further, and a declaration to the time declared. Nothing else moves it.
-- **A learned lag** stays within its limits. Within them, it covers an item's disorder for `window` more items, and is no longer than the worst among the last two windows' worth.
+- **Items.** An item is handed back as late, unchanged, exactly when it's behind the combined watermark. `next` returns an item exactly when a waiting one is before that watermark.
+- **Jumps.** An item that's too far ahead is handed back unchanged, and leaves the whole Merger just as it was. Below, "a push" leaves out such items.
+- **The combined watermark** never goes backward, and only a limit moves it past an active feed's watermark. It's never behind the lowest active feed's. With no feed active, every item is released, and it moves no further than that takes.
+- **Limits.** After every call, no held item's wait has reached `max_wait`, and at most `max_held` items are held. A limit only moves the combined watermark to one microsecond past an item that has waited that long, or that was one too many. `forced()` grows by exactly the items that this releases.
+- **Setting limits.** A new merge has none, and only `set_limits` changes them. That call leaves every feed's watermark, lag and silence alone.
+- **Waits.** If there's a `max_wait`, a tick starts the wait of each item that has none. Removing `max_wait` forgets the waits, and nothing else restarts one.
+- **A feed's watermark** never goes backward while the feed is in the merge. A push raises it to the feed's newest item less its lag, and a declaration to the time declared. Nothing else moves it.
+- **A learned lag** stays between `at_least` and `at_most`. An item's *disorder* is how far it's behind its feed's newest. Within those bounds, the lag covers each disorder for `window` more items, and is no longer than the worst in the last two windows' worth of items.
 - **Joining and leaving.** `join` adds a feed with the options that it was given, which never change, and `leave` removes it. A call for one feed leaves the others' watermarks, lags, options and silences alone.
-- **Pausing.** A feed is paused exactly when it's active, its watermark is past the combined one, and either it's past by more than its `max_lead` or more than its `pause_above` of its items are held. Only its own push or declaration can start a pause. `holdup` names the active feed with the lowest watermark, and that feed is never paused.
-- **Idling.** Only `tick` sets a feed aside, and it does so exactly when a silence that an earlier tick found has reached the feed's `idle_after`. A push or a declaration ends a silence, none is timed while a feed is paused, and a stale tick changes nothing.
-- **Reports.** `status`, `is_paused`, `size` and `feed_ids` report that same state.
+- **Pausing.** Only an active feed whose watermark is past the combined one can be paused. Such a feed is paused exactly when it's past by more than its `max_lead`, or has more than its `pause_above` of items held. Only its own push or declaration can start a pause.
+- **The holdup** is the active feed with the lowest watermark, and is never paused.
+- **Idling.** Only `tick` sets a feed aside, and it does so exactly when a silence that an earlier tick found has reached the feed's `idle_after`. A push or a declaration ends a silence, and none is timed while a feed is paused.
+- **Reports.** `status`, `is_paused`, `size` and `feed_ids` agree with these rules.
 - **Refusals.** A call is refused only for a feed that's unknown or has already joined, or for an item at the very last Moment. The failure says which, and the call changes nothing.
 
 ### Where the proofs stop
 - They're checked for the types that this package uses. The laws about runs are for Int ids and values, and each call's claims are for Int, Text or both. Other types run the same code, but aren't proved here. Your own release proves some of the claims again for your types, and slow/user_types.sh tries that with a few.
 - They cover calls that return, and rely on the claims of Stet's standard library.
-- They take your declarations, your clock and the timestamps that aren't too far ahead as given. A stale reading is only recognized if an earlier tick had a later one.
+- They take your declarations, your clock and the timestamps that aren't too far ahead as given. An old reading of the clock is believed unless an earlier tick had a later one.
+- They don't promise that a true item is accepted. A limit can make it late, and `max_jump` can turn it away (see Limits and Wrong timestamps).
 - They say nothing about speed or memory.
 
 ### Checked at run time
