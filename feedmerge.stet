@@ -124,6 +124,14 @@ pub type Merger<Id: Key + Ordered + Copy + Owned, T: Owned> {
     }
   }
 
+  // An idle feed may wake up. So while there's one, the combined watermark doesn't move on beyond
+  // the items, which would make that feed's next ones late for nothing.
+  claim every pub method {
+    if @watermark > old @watermark and any _, feed in @feeds { not feed.is_active() } {
+      any entry in @waiting() { @watermark <= entry.item.time + 1us }
+    }
+  }
+
   // Nor does it lag. Either an active feed is holding it, or everything has been released.
   claim (any _, feed in @feeds { feed.is_active() and feed.watermark <= @watermark })
     or (every _, feed in @feeds { not feed.is_active() }) and @front.past_newest <= @watermark

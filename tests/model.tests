@@ -102,10 +102,13 @@ fn Model.slowest(self) -> (Int, Id)? {
 }
 
 fn Model.settle(edit self) {
-  if @slowest() is some((watermark, _)) {
-    @combined = max(@combined, watermark)
+  slowest = @slowest().map(((watermark, _)) => watermark) else latest
+  if @feeds.is_empty() or @feeds.any(feed => feed.is_idle()) {
+    for item in @untaken {
+      @combined = max(@combined, min(slowest, item.time.micros() + 1))
+    }
   } else {
-    for item in @untaken { @combined = max(@combined, item.time.micros() + 1) }
+    @combined = max(@combined, slowest)
   }
 }
 
