@@ -7,16 +7,17 @@
 1. Items come out in time order. Ties follow the fixed feed order, and then the order in which they were pushed.
 2. No item is lost or repeated. It comes out once, or it's handed back as late or as too far ahead. It's late only if it's behind the released position. It's too far ahead only if the front has moved, and the item is past it by more than its feed's `max_jump` plus the standstill.
 3. An item is released when every active feed has passed it, or when `max_wait` or `max_held` calls for it, and no sooner. Only a limit takes the combined watermark past an active feed, and only to one microsecond past the item that calls for it.
-4. The combined watermark never goes backward, whoever joins or wakes up, and however the limits change.
-5. A feed is set aside only after it has been silent for its whole timeout, by the readings given to `tick`, and never for being paused or overtaken. One that a limit resumes has its whole timeout.
+4. The combined watermark never goes backward, whoever joins or wakes up, and however the limits change. While a feed is idle, it never moves beyond one microsecond past the newest accepted item.
+5. A feed is set aside only after it has been silent for its whole timeout, by the readings given to `tick`, and never for being paused or overtaken. One that resumes has its whole timeout, whatever paused or resumed it.
 6. Pausing never stalls the merge: the feed that's named as holding things up is free to send. So is any other whose watermark isn't past the combined one, however many of its items are held.
 7. An item that's handed back as too far ahead leaves no trace: every later answer is what it would have been had the item never been pushed.
 8. A merge in which no feed has a `max_jump` believes every item, and isn't slowed by that option.
 9. After every call, no held item's wait has reached `max_wait`, and at most `max_held` items are held. An item is held from when it's accepted until it's released, whatever has become of its feed. Its wait runs from the first tick after it was accepted to the latest one, counting only the ticks since `max_wait` was last none.
 10. A limit never changes the outcome of the push that sets it off. In every call the other rules act first, and `forced()` counts just the items that a limit then releases.
 11. A merge with no limits is slowed by them by at most a few nanoseconds an item. With limits, the average cost of a call grows only with the logarithm of the items, even if the caller is slow to take them, and memory doesn't grow with the number of ticks.
-12. An active feed that's past the combined watermark is paused while it's more than its `max_lead` past it, or more than its `pause_above` of its own items are held. Only the items accepted since it last joined count. A feed that's within both is never paused.
+12. An active feed that's past the combined watermark is paused while it's more than its `max_lead` past it, or more than its `pause_above` of its own items are held. Only the items accepted since it last joined count. A feed that's within both is never paused. Nor is any feed while every active one is past the combined watermark. When that ends, the usual rules apply at once.
 13. `is_paused` and `status` take no longer when many items are held. A merge in which no feed has a `pause_above` is slowed by that option by at most a few nanoseconds an item.
+14. A merge with no idle feed and no `max_wait` is slowed by the rules for those by at most a few nanoseconds an item.
 
 ## Other rules
 - A call that's refused changes nothing, and isn't a sign of life from its feed.

@@ -1,7 +1,7 @@
 # feedmerge
 A Stet package that merges live, slightly disordered feeds into one stream in time order.
 
-Each feed has a *watermark*, a time before which nothing more is expected from it. The *combined watermark* follows the lowest of the active feeds' watermarks, and never goes backward. Items before it are released, and an item that arrives behind it is handed back as late. Two optional limits can take it past a feed that's behind. The package does no input or output and reads no clock, so it fits into any loop.
+Each feed has a *watermark*, a time before which nothing more is expected from it. The *combined watermark* follows the lowest of the active feeds' watermarks, and never goes backward. Items before it are released, and an item that arrives behind it is handed back as late. While a feed is idle, it stops just past the newest item. Two optional limits can take it past a feed that's behind. The package does no input or output and reads no clock, so it fits into any loop.
 
 Add it with `stet add PATH/TO/THIS/FOLDER local/feedmerge`, and then:
 
@@ -85,11 +85,18 @@ A `Merger<Id, T>` holds values of any type T. A feed's Id can be a Text, an Int 
 | `watermark: :fixed_lag(5s)` | It trails the feed's newest item by that much. |
 | `watermark: :learned(Learning { at_most: 1m })` | It trails by the worst disorder among the feed's recent items, late ones included, kept between `at_least` (0s by default) and `at_most`. A disorder is remembered for one to two times `window` items (1,000 by default). |
 | `idle_after: 30s` | After this much silence the feed is set aside, until it next pushes or declares. Silence is timed from the first `tick` that finds it, and not while the feed is paused. By default a feed is waited for forever. |
-| `max_lead: 5m` | The feed is paused while its watermark is more than this far past the combined one. So at the start it's paused until every active feed has a watermark. By default it may run any distance ahead. |
+| `max_lead: 5m` | The feed is paused while its watermark is more than this far past the combined one. So at the start it's paused until every active feed has a watermark. Idle feeds, below, gives an exception. By default it may run any distance ahead. |
 | `pause_above: 10_000` | The feed is paused while more than this many of its own items are held, unless the merge is waiting for it (see Bursts). With a `max_lead` too, it resumes when neither gives a reason. By default there's no such count. |
 | `max_jump: 10m` | An item is handed back if it's more than this far past the front, plus the front's standstill (see below). By default every time is believed. |
 
 A negative duration or `pause_above`, a `window` below 1 or an `at_least` above `at_most` is a bug in the caller, and panics.
+
+## Idle feeds
+An idle feed isn't waited for, but it may wake up. So while any feed is idle, the combined watermark goes no further than one microsecond past the newest item ever accepted, from any feed. Every item that all the active feeds have passed is still released. One feed can declare "closed until Monday", and a short silence of another won't make that one's items late until then.
+
+**The cost is that declarations alone can't move the combined watermark past that point until the idle feeds wake or leave.** If you use `watermark` to close windows of time, or declare it to another merge, have a feed that won't be back `leave`, or `declare` for it.
+
+While every active feed is past the combined watermark, no item is held and no feed is paused, so each one's silence is timed. As soon as one isn't past it, as when a feed wakes or joins, feeds are paused by the usual rules.
 
 ## Limits
 A feed that's alive but behind holds everything up. `set_limits` takes a `Limits`, which bounds that for the whole merge. An item is *held* from when it's accepted until it's released, whether its feed is running, paused, idle or gone. One that's released but not taken isn't held.

@@ -2,8 +2,9 @@
 //
 // Each feed has a watermark, a time before which nothing more is expected from it. The combined
 // watermark follows the lowest of the active feeds' watermarks, but never goes backward. Items
-// before it are released, and an item that arrives behind it is handed back as late. Limits on
-// the whole merge can take it past a feed that's behind.
+// before it are released, and an item that arrives behind it is handed back as late. While a feed
+// is idle, it stops just past the newest item. Limits on the whole merge can take it past a feed
+// that's behind.
 //
 // A Merger does no input or output and reads no clock. You push items in, and take them out.
 
@@ -61,6 +62,13 @@ Refusal is Shown {
   }
 }
 
+// Whether feeds are paused by the usual rules, or else why none is.
+type Pausing =
+  | usual
+  // Every active feed is past the combined watermark, which an idle one keeps from following them.
+  // They've all reached this time.
+  | capped(Moment)
+
 // Merges values of type T, from feeds that are named by an Id such as a Text or an Int. Items with
 // the same time come out in the order of their feeds' ids, and then in the order they were pushed.
 pub type Merger<Id: Key + Ordered + Copy + Owned, T: Owned> {
@@ -76,6 +84,7 @@ pub type Merger<Id: Key + Ordered + Copy + Owned, T: Owned> {
   pub readonly watermark: Moment,
   // The feed that was last found furthest behind the combined watermark, to save looking again.
   straggler: Id?,
+  pausing: Pausing,
   front: Front,
   // The latest reading of the clock that `tick` has been given.
   latest_tick: MonotonicTime,
@@ -217,6 +226,7 @@ pub fn Merger.new() -> Merger<Id, T> {
     backlog: backlog.Backlog.new(),
     watermark: beginning_of_time,
     straggler: none,
+    pausing: :usual,
     front: Front.new(),
     latest_tick: MonotonicTime.distant_past(),
     limiter: Limiter.new(),
@@ -243,6 +253,10 @@ pub fn Merger.join(edit self, id: Id, options: Options = Options {}) fails Refus
   @feeds[id] = Feed.new(options)
   if options.max_jump is some(limit) { @max_jumps[id] = limit }
   if options.pause_above is some(limit) { @tallies[id] = Tally.new(limit) }
+  if @pausing is :capped(_) {
+    @pausing = :usual
+    restore_pauses(edit @feeds, @tallies, @watermark)
+  }
 }
 
 // Removes a feed that has ended. Its items still come out in their turn, and its id may join again.
@@ -253,7 +267,9 @@ pub fn Merger.leave(edit self, id: Id) fails Refusal {
   if @feeds.swap_remove(id) is none { fail :unknown_feed }
   _ = @max_jumps.swap_remove(id)
   _ = @tallies.swap_remove(id)
-  advance(edit @watermark, edit @straggler, @feeds, @front.past_newest)
+  was_usual = @pausing is :usual
+  advance(edit @watermark, edit @straggler, edit @pausing, @feeds, @front.past_newest)
+  if not was_usual and @pausing is :usual { restore_pauses(edit @feeds, @tallies, @watermark) }
 }
 
 // Takes in an item, or hands it back if its time is before the combined watermark, or further ahead
@@ -357,9 +373,13 @@ pub inline fn Merger.push(edit self, id: Id, time: Moment, take value: T) -> Out
   }
 
   // A feed that was ahead held nothing back, and one that isn't ahead now is holding the combined
-  // watermark where it is. Either way, the others needn't be looked at.
-  if not was_ahead and feed.is_ahead_of(@watermark) {
-    advance(edit @watermark, edit @straggler, @feeds, @front.past_newest)
+  // watermark where it is. Either way, the others needn't be looked at. Nor need they while it's
+  // only following the newest item, which they've all passed.
+  was_usual = @pausing is :usual
+  if was_ahead and @pausing is :capped(reached) and @front.past_newest < reached {
+    @watermark = max(@watermark, @front.past_newest)
+  } else if @pausing is :capped(_) or not was_ahead and feed.is_ahead_of(@watermark) {
+    advance(edit @watermark, edit @straggler, edit @pausing, @feeds, @front.past_newest)
   }
 
   prove every entry in @backlog.entries() { entry.item.time < @front.past_newest }
@@ -367,6 +387,7 @@ pub inline fn Merger.push(edit self, id: Id, time: Moment, take value: T) -> Out
   prove @limiter.is_none_overdue(@watermark, @backlog, @latest_tick)
   @limiter.enforce_max_held(edit @watermark, edit @backlog)
   prove every entry in @backlog.entries() { entry.item.time < @front.past_newest }
+  if not was_usual and @pausing is :usual { restore_pauses(edit @feeds, @tallies, @watermark) }
   outcome
 }
 
@@ -388,9 +409,14 @@ pub fn Merger.declare(edit self, id: Id, watermark: Moment) fails Refusal {
   was_ahead = feed.is_ahead_of(@watermark)
   feed.declare(watermark)
   @front.declare(watermark)
-  if not was_ahead and feed.is_ahead_of(@watermark) {
-    advance(edit @watermark, edit @straggler, @feeds, @front.past_newest)
+  if was_ahead { return }
+
+  was_usual = @pausing is :usual
+  if @pausing is :capped(_) or feed.is_ahead_of(@watermark) {
+    advance(edit @watermark, edit @straggler, edit @pausing, @feeds, @front.past_newest)
   }
+
+  if not was_usual and @pausing is :usual { restore_pauses(edit @feeds, @tallies, @watermark) }
 }
 
 // Sets aside each feed that has been silent for its `idle_after`, until it next pushes or declares.
@@ -435,12 +461,12 @@ pub fn Merger.tick(edit self, now: MonotonicTime) {
   @front.tick(now)
   prove @front.still_since() == ((old @front).still_since() else now)
 
-  time_silences(edit @feeds, @tallies, now, @watermark)
+  time_silences(edit @feeds, @tallies, now, @watermark, may_pause: @pausing is :usual)
   prove every _, feed in @feeds {
     if should_pause(feed, @watermark) { feed.activity is :heard }
   }
 
-  advance(edit @watermark, edit @straggler, @feeds, @front.past_newest)
+  advance(edit @watermark, edit @straggler, edit @pausing, @feeds, @front.past_newest)
   spec backlog_before = @backlog
   @limiter.tick(edit @watermark, edit @backlog, @front.past_newest, now)
   prove @backlog.count_from(old @watermark) == backlog_before.count_from(old @watermark)
@@ -514,12 +540,12 @@ pub fn Merger.status(self, id: Id) -> Status? {
       }
   }
 
-  (try @feeds.get(id)).status(@watermark, has_too_many(@tallies, id, @watermark))
+  (try @feeds.get(id)).status(@is_paused(id))
 }
 
 // Whether you should stop reading a feed for now, because it's more than its `max_lead` ahead, or
 // it's ahead with more than its `pause_above` of items held. Items that were already on their way
-// can still be pushed.
+// can still be pushed. No feed is paused while every active one is ahead.
 pub fn Merger.is_paused(self, id: Id) -> Bool {
   claim result == (@feeds.get(id) is some(asked) and should_pause(asked, @watermark))
 
@@ -528,7 +554,8 @@ pub fn Merger.is_paused(self, id: Id) -> Bool {
     @feeds.get(id) is some(asked) and asked.watermark > @watermark
   }
 
-  @feeds.get(id) is some(feed)
+  @pausing is :usual
+    and @feeds.get(id) is some(feed)
     and feed.is_paused(@watermark, has_too_many(@tallies, id, @watermark))
 }
 
@@ -548,7 +575,7 @@ pub fn Merger.holdup(self) -> Id? {
   // The merge never waits for a feed that it has told to wait.
   claim if result is some(named) { not @is_paused(named) }
 
-  lowest = try lowest_watermark(@feeds)
+  lowest = try survey(@feeds).lowest
   @feeds
     .filter_map((id, feed) => if feed.is_active() and feed.watermark == lowest { id } else { none })
     .min()
@@ -560,19 +587,34 @@ fn time_silences<Id: Key>(
   tallies: Map<Id, Tally>,
   now: MonotonicTime,
   combined: Moment,
+  may_pause: Bool,
 ) {
   proved require every id, feed in all { is_tally_of(tallies.get(id), feed, combined) }
   claim every id, _ in all { (old all).has(id) }
   claim every id, was in old all {
-    all.get(id) is some(feed) and feed.is_ticked(was, now, should_pause(was, combined))
+    all.get(id) is some(feed)
+      and feed.is_ticked(was, now, may_pause and should_pause(was, combined))
   }
 
-  if tallies.is_empty() {
-    for _, edit feed in all { feed.tick(now, combined, has_too_many: false) }
+  // A paused feed is silent because it was asked to be, so that time isn't held against it.
+  if not may_pause {
+    for _, edit feed in all { feed.tick(now) }
+  } else if tallies.is_empty() {
+    for _, edit feed in all {
+      if not feed.is_paused(combined, has_too_many: false) { feed.tick(now) }
+    }
   } else {
     for id, edit feed in all {
-      feed.tick(now, combined, has_too_many(tallies, id, combined))
+      if not feed.is_paused(combined, has_too_many(tallies, id, combined)) { feed.tick(now) }
     }
+  }
+}
+
+// When the usual rules return, they can pause a feed whose silence was being timed. This forgets
+// that silence, so that the feed has its whole timeout when it resumes.
+fn restore_pauses<Id: Key>(edit all: Map<Id, Feed>, tallies: Map<Id, Tally>, combined: Moment) {
+  for id, edit feed in all {
+    if feed.is_paused(combined, has_too_many(tallies, id, combined)) { feed.forget_silence() }
   }
 }
 
@@ -581,18 +623,21 @@ fn has_too_many<Id: Key>(tallies: Map<Id, Tally>, id: Id, combined: Moment) -> B
   not tallies.is_empty() and tallies.get(id) is some(tally) and tally.is_over(combined)
 }
 
-// Moves the combined watermark as far as the active feeds allow. If there are none, there's nothing
-// to wait for, and it moves just far enough to release every item.
+// Moves the combined watermark as far as the active feeds allow. If there are none, or any feed is
+// idle, it moves no further than it takes to release every item.
 //
 // This, `push` and `enforce_max_held` are inline so that the limits don't slow a merge without
 // them.
 inline fn advance<Id: Key + Copy + Owned>(
   edit watermark: Moment,
   edit straggler: Id?,
+  edit pausing: Pausing,
   all: Map<Id, Feed>,
   past_newest: Moment,
 ) {
-  claim watermark == max(old watermark, lowest_watermark(all) else past_newest)
+  claim watermark == max(old watermark, allowed_by(all, past_newest))
+
+  pausing = :usual
 
   // A limit can overtake a feed between its pushes, and then each push gets past the combined
   // watermark again. While the straggler is still behind, that can't move it.
@@ -601,8 +646,20 @@ inline fn advance<Id: Key + Copy + Owned>(
     straggler = none
   }
 
-  lowest = lowest_watermark(all) else past_newest
-  if lowest < watermark { straggler = active_feed_at(all, lowest) } else { watermark = lowest }
+  found = survey(all)
+  lowest = found.lowest else {
+    watermark = max(watermark, past_newest)
+    return
+  }
+
+  if lowest < watermark {
+    straggler = active_feed_at(all, lowest)
+  } else if found.has_idle and lowest > max(watermark, past_newest) {
+    watermark = max(watermark, past_newest)
+    pausing = :capped(lowest)
+  } else {
+    watermark = lowest
+  }
 }
 
 fn active_feed_at<Id: Key + Copy + Owned>(all: Map<Id, Feed>, watermark: Moment) -> Id? {
@@ -613,22 +670,30 @@ fn active_feed_at<Id: Key + Copy + Owned>(all: Map<Id, Feed>, watermark: Moment)
   none
 }
 
-// Returns the lowest of the active feeds' watermarks.
-fn lowest_watermark<Id: Key>(all: Map<Id, Feed>) -> Moment? {
+// The lowest of the active feeds' watermarks, and whether any feed is idle.
+data Survey { lowest: Moment?, has_idle: Bool }
+
+fn survey<Id: Key>(all: Map<Id, Feed>) -> Survey {
   claim every _, feed in all {
-    if feed.is_active() { result is some(time) and time <= feed.watermark }
+    if feed.is_active() { result.lowest is some(time) and time <= feed.watermark }
   }
 
-  claim if result is some(time) {
+  claim if result.lowest is some(time) {
     any _, feed in all { feed.is_active() and feed.watermark == time }
   }
 
-  var lowest: Moment? = none
+  claim result.has_idle == any _, feed in all { not feed.is_active() }
+
+  var lowest: Moment? = none, has_idle = false
   for _, feed in all {
-    if feed.is_active() { lowest = min(lowest else feed.watermark, feed.watermark) }
+    if feed.is_active() {
+      lowest = min(lowest else feed.watermark, feed.watermark)
+    } else {
+      has_idle = true
+    }
   }
 
-  lowest
+  Survey { lowest, has_idle }
 }
 
 // The rest is only for claims.
@@ -658,7 +723,13 @@ spec fn Merger.count_from(self, time: Moment) -> Int { @backlog.count_from(time)
 
 // Where a combined watermark would go if there were no limits.
 spec fn Merger.unforced(self, before: Moment) -> Moment {
-  max(before, lowest_watermark(@feeds) else @front.past_newest)
+  max(before, allowed_by(@feeds, @front.past_newest))
+}
+
+// How far the feeds let the combined watermark go.
+spec fn allowed_by<Id: Key>(all: Map<Id, Feed>, past_newest: Moment) -> Moment {
+  lowest = survey(all).lowest else return past_newest
+  if survey(all).has_idle { min(lowest, past_newest) } else { lowest }
 }
 
 // The rule for jumps, in terms of the limit that the caller gave. Its sum is exact, not clamped.

@@ -91,14 +91,8 @@ pub fn Feed.is_paused(self, combined: Moment, has_too_many: Bool) -> Bool {
   @is_active() and @max_lead is some(limit) and @watermark - combined > limit
 }
 
-pub fn Feed.status(self, combined: Moment, has_too_many: Bool) -> Status {
-  state: State = if @is_paused(combined, has_too_many) {
-    :paused
-  } else if @is_active() {
-    :running
-  } else {
-    :idle
-  }
+pub fn Feed.status(self, is_paused: Bool) -> Status {
+  state: State = if is_paused { :paused } else if @is_active() { :running } else { :idle }
 
   Status { state, watermark: @watermark, lag: @learner.map(learner => learner.lag()) }
 }
@@ -120,10 +114,9 @@ pub fn Feed.observe(edit self, time: Moment) {
 
 pub fn Feed.accept(edit self, time: Moment) { @accepted = proof_only(@accepted + [time]) }
 
-pub fn Feed.tick(edit self, now: MonotonicTime, combined: Moment, has_too_many: Bool) {
-  // A paused feed is silent because it was asked to be, so that time isn't held against it.
-  if @is_paused(combined, has_too_many) { return }
+pub fn Feed.forget_silence(edit self) { @activity = :heard }
 
+pub fn Feed.tick(edit self, now: MonotonicTime) {
   match @activity {
     :heard => @activity = :silent_since(now)
     :silent_since(start) => if @idle_after is some(limit) and now - start >= limit {

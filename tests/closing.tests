@@ -1,7 +1,7 @@
 // A feed that has declared far ahead, as in "closed until Monday", beside one that falls idle.
 
-import feedmerge { Merger, Options }
-import ./helpers { at, clock, drain, send }
+import feedmerge { Merger, Options, beginning_of_time }
+import ./helpers { at, clock, drain, merger_of, send }
 
 const monday = 200_000
 
@@ -19,5 +19,58 @@ fn closed() -> Merger<Text, Text> {
 test "a declaration far ahead doesn't make an idle feed's next item late" {
   var merger = closed()
   expect merger.status("a")?.state == :idle and drain(edit merger) == "a10"
+  expect merger.watermark == at(10) + 1us
+  expect merger.status("b")?.state == :running and merger.holdup() == "b"
   send(edit merger, "a", 41)
+  expect merger.watermark == at(41) and merger.holdup() == "a" and merger.is_paused("b")
+}
+
+test "a feed that's paused by another's waking has its whole timeout when it resumes" {
+  var merger = closed()
+  merger.tick(clock(40))
+  send(edit merger, "a", 41)
+  for seconds in [50, 80] { merger.tick(clock(seconds)) }
+  expect merger.status("a")?.state == :idle and merger.status("b")?.state == :running
+  expect merger.watermark == at(41) + 1us
+  for seconds in [90, 119] { merger.tick(clock(seconds)) }
+  expect merger.status("b")?.state == :running
+  merger.tick(clock(120))
+  expect merger.status("b")?.state == :idle and merger.watermark == at(41) + 1us
+}
+
+test "so has one that's paused by a join, though no tick finds it paused" {
+  var merger = closed()
+  merger.tick(clock(40))
+  merger.join("c")
+  expect merger.is_paused("b")
+  merger.leave("c")
+  for seconds in [70, 99] { merger.tick(clock(seconds)) }
+  expect merger.status("b")?.state == :running
+  merger.tick(clock(100))
+  expect merger.status("b")?.state == :idle
+}
+
+test "an item that's accepted lets the combined watermark follow, as far as the active feeds allow" {
+  var merger = closed()
+  send(edit merger, "b", 20)
+  expect merger.watermark == at(20) + 1us and drain(edit merger) == "a10 b20"
+  send(edit merger, "b", monday + 5)
+  expect merger.watermark == at(monday)
+  expect merger.push("a", at(41), "") is :late(_)
+}
+
+test "when the idle feed leaves, the combined watermark follows the declaration at once" {
+  var merger = closed()
+  merger.leave("a")
+  expect merger.watermark == at(monday)
+}
+
+test "while a feed is idle, declarations alone don't move the combined watermark" {
+  var merger = merger_of(["b"])
+  merger.join("a", Options { idle_after: 30s })
+  merger.declare("b", at(100))
+  for seconds in [0, 30] { merger.tick(clock(seconds)) }
+  expect merger.status("a")?.state == :idle and merger.watermark == beginning_of_time
+  merger.declare("a", at(50))
+  expect merger.watermark == at(50)
 }

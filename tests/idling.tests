@@ -66,7 +66,9 @@ test "a feed that was set aside ahead of the others counts again as soon as it w
   merger.declare("a", at(100))
   for seconds in [0, 10] { merger.tick(clock(seconds)) }
   send(edit merger, "a", 5)
-  expect merger.watermark == at(100) and drain(edit merger) == "a5"
+  expect merger.watermark == at(5) + 1us and drain(edit merger) == "a5"
+  merger.leave("b")
+  expect merger.watermark == at(100)
 }
 
 test "a clock that goes backward sets nobody aside" {

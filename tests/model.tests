@@ -35,7 +35,7 @@ data ModelFeed<Id: Key + Ordered + Copy + Owned> {
   // The times of just those items that were accepted.
   accepted: List<Int> = [],
   promises: List<Int> = [earliest],
-  // The ticks since it was last heard, apart from those at which it was paused.
+  // The ticks since it was last heard or paused.
   silent_ticks: List<Int> = [],
 }
 
@@ -64,8 +64,9 @@ fn ModelFeed.is_idle(self) -> Bool {
   ticks.size >= 2 and ticks[ticks.size - 1] - ticks[0] >= limit
 }
 
-fn ModelFeed.state(self, combined: Int) -> State {
+fn ModelFeed.state(self, combined: Int, may_pause: Bool) -> State {
   if @is_idle() { return :idle }
+  if not may_pause { return :running }
   if @setup.max_lead is some(lead) and @watermark() > combined + lead { return :paused }
   is_waited_for = @watermark() <= combined
   held = @accepted.count(time => time >= combined)
@@ -99,6 +100,10 @@ fn Model.is_too_far(self, id: Id, time: Int) -> Bool {
 
 fn Model.slowest(self) -> (Int, Id)? {
   @feeds.filter(feed => not feed.is_idle()).map(feed => (feed.watermark(), feed.id)).min()
+}
+
+fn Model.may_pause(self) -> Bool {
+  not @feeds.all(feed => feed.is_idle() or feed.watermark() > @combined)
 }
 
 fn Model.settle(edit self) {
@@ -230,8 +235,9 @@ fn Both.tick(edit self, elapsed: Int) {
   @merger.tick(MonotonicTime.distant_past() + @now * 1us)
   if @model.ticks.any(earlier => earlier > @now) { return }
   @model.ticks.push(@now)
+  may_pause = @model.may_pause()
   for edit feed in @model.feeds {
-    if feed.state(@model.combined) is not :paused { feed.silent_ticks.push(@now) }
+    if feed.state(@model.combined, may_pause) is not :paused { feed.silent_ticks.push(@now) }
   }
 
   if @model.bounds.max_wait is none { return }
@@ -275,12 +281,14 @@ fn Both.run(edit self, step: Step) {
   expect @merger.size() == @model.untaken.size
   expect @merger.holdup() == @model.slowest().map(((_, id)) => id)
   expect @merger.feed_ids() == @model.feeds.map(feed => feed.id).sorted()
-  for feed in @model.feeds {
+  may_pause = @model.may_pause()
+  for edit feed in @model.feeds {
     status = @merger.status(feed.id) else panic("the feed has joined")
-    expect status.state == feed.state(@model.combined)
+    expect status.state == feed.state(@model.combined, may_pause)
     expect status.watermark.micros() == feed.watermark()
     expect status.lag.map(lag => lag.micros()) == feed.lag()
     expect @merger.is_paused(feed.id) == (status.state is :paused)
+    if feed.state(@model.combined, may_pause) is :paused { feed.silent_ticks.clear() }
   }
 }
 

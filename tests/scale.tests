@@ -58,6 +58,17 @@ test "any call is cheap if its feed was already ahead" {
   expect merger.watermark == at(0) and merger.holdup() == 1
 }
 
+test "pushes and heartbeats stay cheap while an idle feed keeps the combined watermark back" {
+  var merger = crowd(:declared)
+  for seconds in [0, 10] { merger.tick(clock(seconds)) }
+  merger.declare(0, at(item_count))
+  for seconds in 0..item_count {
+    merger.declare(0, at(item_count))
+    expect merger.push(0, at(seconds), 0) is :accepted
+    expect merger.watermark == at(seconds) + 1us
+  }
+}
+
 test "a feed that a limit keeps overtaking stays cheap, while another is further behind" {
   var merger = Merger<Int, Int>.new()
   for id in 0..feed_count { merger.join(id) }
