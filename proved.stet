@@ -411,7 +411,41 @@ pub fn stays_within(limits: Limits, from: MonotonicTime, to: MonotonicTime, step
   merger.forced()
 }
 
-// The law below is about the harm of pausing a feed for what the others do.
+// The laws below are about the harm of pausing a feed for what the others do.
+
+// Once a tick has overtaken a feed, no other is made to wait for it, for as long as it stays behind
+// and `max_wait` isn't removed.
+pub fn keeps_reading(
+  edit merger: Merger<Int, Int>,
+  stuck: Int,
+  watched: Int,
+  now: MonotonicTime,
+  steps: [Step],
+) -> Bool {
+  claim result
+
+  forced = merger.forced()
+  merger.tick(now)
+  if merger.forced() == forced or not is_behind(merger, stuck) { return true }
+  for step in steps {
+    if step is :set_limits(limits) {
+      if limits.max_wait is none { return true }
+      merger.set_limits(limits)
+    } else {
+      call(edit merger, step) catch _ {}
+    }
+
+    if not is_behind(merger, stuck) { return true }
+  }
+
+  not merger.is_paused(watched)
+}
+
+fn is_behind(merger: Merger<Int, Int>, id: Int) -> Bool {
+  merger.status(id) is some(status)
+    and status.state is not :idle
+    and status.watermark < merger.watermark
+}
 
 // Returns whether a feed that's free to send still is, after any call but its own push or
 // declaration.

@@ -85,6 +85,8 @@ data Model<Id: Key + Ordered + Copy + Owned> {
   // When each item's wait started, by the item's value.
   wait_starts: Map<Int, Int> = Map(),
   forced: Int = 0,
+  // Whether `max_wait` has released an item, with a feed behind after every step since.
+  is_overtaking: Bool = false,
 }
 
 fn Model.is_too_far(self, id: Id, time: Int) -> Bool {
@@ -103,7 +105,7 @@ fn Model.slowest(self) -> (Int, Id)? {
 }
 
 fn Model.may_pause(self) -> Bool {
-  not @feeds.all(feed => feed.is_idle() or feed.watermark() > @combined)
+  not @is_overtaking and not @feeds.all(feed => feed.is_idle() or feed.watermark() > @combined)
 }
 
 fn Model.settle(edit self) {
@@ -130,11 +132,14 @@ fn Model.enforce_limits(edit self) {
     }
   }
 
+  if @held_times().size < held_before { @is_overtaking = true }
   while @bounds.max_held is some(most) and @held_times().size > most {
     @combined = (@held_times().min() else panic("an item is held")) + 1
   }
 
   @forced += held_before - @held_times().size
+  is_any_behind = @slowest() is some((watermark, _)) and watermark < @combined
+  if not is_any_behind or @bounds.max_wait is none { @is_overtaking = false }
 }
 
 fn moment(micros: Int) -> Moment { Moment.epoch() + micros * 1us }
