@@ -15,7 +15,7 @@
 9. After every call, no held item's wait has reached `max_wait`, and at most `max_held` items are held. An item is held from when it's accepted until it's released, whatever has become of its feed. Its wait runs from the first tick after it was accepted to the latest one, counting only the ticks since `max_wait` was last none.
 10. A limit never changes the outcome of the push that sets it off. In every call the other rules act first, and `forced()` counts just the items that a limit then releases.
 11. A merge with no limits is slowed by them by at most a few nanoseconds an item. With limits, the average cost of a call grows only with the logarithm of the items, even if the caller is slow to take them, and memory doesn't grow with the number of ticks.
-12. An active feed that's past the combined watermark is paused while it's more than its `max_lead` past it, or more than its `pause_above` of its own items are held. Only the items accepted since it last joined count. A feed that's within both is never paused. Nor is any feed while every active one is past the combined watermark. When that ends, the usual rules apply at once.
+12. An active feed that's past the combined watermark is paused while it's more than its `max_lead` past it, or more than its `pause_above` of its own items are held. Only the items accepted since it last joined count. A feed that's within both is never paused. There are two exceptions, during which no feed is paused: while every active feed is past the combined watermark, and from when `max_wait` releases an item until no active feed is behind the combined watermark or `max_wait` is removed. When either ends, the usual rules apply at once.
 13. `is_paused` and `status` take no longer when many items are held. A merge in which no feed has a `pause_above` is slowed by that option by at most a few nanoseconds an item.
 14. A merge with no idle feed and no `max_wait` is slowed by the rules for those by at most a few nanoseconds an item.
 
@@ -27,4 +27,5 @@
 - The released position is the combined watermark, and not the last item that the caller took. So an item can be late even if it would still have fitted after that one.
 - When no feed is active, everything is released, even though an item within its feed's lag can then be late.
 - A feed that joins or wakes behind the others holds them up. One that keeps sending heartbeats or late items and never catches up stalls the merge until the caller removes it, or sets a limit.
+- Whether any feed is still behind, for rule 12, is judged as each call returns. So a spell without pauses goes on if a limit overtakes a feed in the very call with which the last one catches up, or is set aside.
 - The readings given to `tick` are trusted. After one that's far in the future, no feed is set aside, no standstill grows and no wait starts or grows until the clock gets there. `max_held` still works.

@@ -85,8 +85,8 @@ A `Merger<Id, T>` holds values of any type T. A feed's Id can be a Text, an Int 
 | `watermark: :fixed_lag(5s)` | It trails the feed's newest item by that much. |
 | `watermark: :learned(Learning { at_most: 1m })` | It trails by the worst disorder among the feed's recent items, late ones included, kept between `at_least` (0s by default) and `at_most`. A disorder is remembered for one to two times `window` items (1,000 by default). |
 | `idle_after: 30s` | After this much silence the feed is set aside, until it next pushes or declares. Silence is timed from the first `tick` that finds it, and not while the feed is paused. By default a feed is waited for forever. |
-| `max_lead: 5m` | The feed is paused while its watermark is more than this far past the combined one. So at the start it's paused until every active feed has a watermark. Idle feeds, below, gives an exception. By default it may run any distance ahead. |
-| `pause_above: 10_000` | The feed is paused while more than this many of its own items are held, unless the merge is waiting for it (see Bursts). With a `max_lead` too, it resumes when neither gives a reason. By default there's no such count. |
+| `max_lead: 5m` | The feed is paused while its watermark is more than this far past the combined one. So at the start it's paused until every active feed has a watermark. There are two exceptions (see Idle feeds and Limits). By default it may run any distance ahead. |
+| `pause_above: 10_000` | The feed is paused while more than this many of its own items are held, unless the merge is waiting for it (see Bursts), or `max_wait` has overtaken a feed (see Limits). With a `max_lead` too, it resumes when neither gives a reason. By default there's no such count. |
 | `max_jump: 10m` | An item is handed back if it's more than this far past the front, plus the front's standstill (see below). By default every time is believed. |
 
 A negative duration or `pause_above`, a `window` below 1 or an `at_least` above `at_most` is a bug in the caller, and panics.
@@ -110,7 +110,10 @@ Each is none by default, and a negative one panics. You can change them at any t
 
 In every call the other rules act first, and `forced()` counts only what a limit then releases. A feed that's overtaken keeps its own watermark and lag, isn't set aside for it, and can still be the holdup. A limit can resume a paused feed, which then has its whole timeout.
 
+**Once `max_wait` has released an item, no feed is paused** until no active feed is behind the combined watermark, or you remove `max_wait`. Otherwise the feeds that work would be left unread for the sake of one that's stuck, and the output would fall ever further behind. A feed that's level with the combined watermark isn't behind. Neither `max_held` nor a feed that joins or wakes starts such a spell, though they can prolong one. When it ends, feeds are paused by the usual rules at once.
+
 What they cost:
+- **During such a spell, only the limits bound what's held.** `max_lead` and `pause_above` do nothing, so a fast feed can pile up all that it sends in one `max_wait`. Set a `max_held` if that could be too much.
 - **The items of a feed that stays further behind than the limits allow are late.** A limit can't tell a slow feed from a fast one. So one fast clock, or a wrong time that's believed, can make the *other* feeds' items late, even while those feeds are active. `max_jump` guards against a wild time (see below), and a rising `forced()` tells you that a limit is at work.
 - **A limit can overtake a paused feed.** The items that you left unread can then be late, even though the feed sent them on time.
 - **The interval between ticks adds to `max_wait`, up to twice.** A wait doesn't start until the next tick, and isn't found to be over until a tick either. With a tick each second and a `max_wait` of 2.5 s, an item can be held for up to 4 s. With no ticks, `max_wait` does nothing.

@@ -68,6 +68,8 @@ type Pausing =
   // Every active feed is past the combined watermark, which an idle one keeps from following them.
   // They've all reached this time.
   | capped(Moment)
+  // `max_wait` has released an item, and some active feed has been behind ever since.
+  | overtaking
 
 // Merges values of type T, from feeds that are named by an Id such as a Text or an Int. Items with
 // the same time come out in the order of their feeds' ids, and then in the order they were pushed.
@@ -255,7 +257,7 @@ pub fn Merger.join(edit self, id: Id, options: Options = Options {}) fails Refus
   if options.pause_above is some(limit) { @tallies[id] = Tally.new(limit) }
   if @pausing is :capped(_) {
     @pausing = :usual
-    restore_pauses(edit @feeds, @tallies, @watermark)
+    restore_pauses(edit @pausing, edit @straggler, edit @feeds, @tallies, @watermark)
   }
 }
 
@@ -269,7 +271,9 @@ pub fn Merger.leave(edit self, id: Id) fails Refusal {
   _ = @tallies.swap_remove(id)
   was_usual = @pausing is :usual
   advance(edit @watermark, edit @straggler, edit @pausing, @feeds, @front.past_newest)
-  if not was_usual and @pausing is :usual { restore_pauses(edit @feeds, @tallies, @watermark) }
+  if not was_usual {
+    restore_pauses(edit @pausing, edit @straggler, edit @feeds, @tallies, @watermark)
+  }
 }
 
 // Takes in an item, or hands it back if its time is before the combined watermark, or further ahead
@@ -372,10 +376,12 @@ pub inline fn Merger.push(edit self, id: Id, time: Moment, take value: T) -> Out
     :accepted
   }
 
+  // Only a feed that wasn't ahead can be the last to catch up with `max_wait`.
+  may_restore = @pausing is :capped(_) or @pausing is :overtaking and not was_ahead
+
   // A feed that was ahead held nothing back, and one that isn't ahead now is holding the combined
   // watermark where it is. Either way, the others needn't be looked at. Nor need they while it's
   // only following the newest item, which they've all passed.
-  was_usual = @pausing is :usual
   if was_ahead and @pausing is :capped(reached) and @front.past_newest < reached {
     @watermark = max(@watermark, @front.past_newest)
   } else if @pausing is :capped(_) or not was_ahead and feed.is_ahead_of(@watermark) {
@@ -387,7 +393,10 @@ pub inline fn Merger.push(edit self, id: Id, time: Moment, take value: T) -> Out
   prove @limiter.is_none_overdue(@watermark, @backlog, @latest_tick)
   @limiter.enforce_max_held(edit @watermark, edit @backlog)
   prove every entry in @backlog.entries() { entry.item.time < @front.past_newest }
-  if not was_usual and @pausing is :usual { restore_pauses(edit @feeds, @tallies, @watermark) }
+  if may_restore {
+    restore_pauses(edit @pausing, edit @straggler, edit @feeds, @tallies, @watermark)
+  }
+
   outcome
 }
 
@@ -416,7 +425,9 @@ pub fn Merger.declare(edit self, id: Id, watermark: Moment) fails Refusal {
     advance(edit @watermark, edit @straggler, edit @pausing, @feeds, @front.past_newest)
   }
 
-  if not was_usual and @pausing is :usual { restore_pauses(edit @feeds, @tallies, @watermark) }
+  if not was_usual {
+    restore_pauses(edit @pausing, edit @straggler, edit @feeds, @tallies, @watermark)
+  }
 }
 
 // Sets aside each feed that has been silent for its `idle_after`, until it next pushes or declares.
@@ -461,17 +472,23 @@ pub fn Merger.tick(edit self, now: MonotonicTime) {
   @front.tick(now)
   prove @front.still_since() == ((old @front).still_since() else now)
 
-  time_silences(edit @feeds, @tallies, now, @watermark, may_pause: @pausing is :usual)
+  was_usual = @pausing is :usual
+  time_silences(edit @feeds, @tallies, now, @watermark, may_pause: was_usual)
   prove every _, feed in @feeds {
     if should_pause(feed, @watermark) { feed.activity is :heard }
   }
 
   advance(edit @watermark, edit @straggler, edit @pausing, @feeds, @front.past_newest)
   spec backlog_before = @backlog
+  unforced = @watermark
   @limiter.tick(edit @watermark, edit @backlog, @front.past_newest, now)
+  if @watermark > unforced { @pausing = :overtaking }
   prove @backlog.count_from(old @watermark) == backlog_before.count_from(old @watermark)
   prove @backlog.count_from(@watermark) <= @backlog.count_from(old @watermark)
   proof pauses_nobody(@feeds, old @watermark, @watermark)
+  if not was_usual {
+    restore_pauses(edit @pausing, edit @straggler, edit @feeds, @tallies, @watermark)
+  }
 }
 
 // Replaces both limits, which take effect at once. Loosening one takes nothing back. Changing
@@ -481,8 +498,14 @@ pub fn Merger.set_limits(edit self, limits: Limits) {
   claim @limiter.starts == if limits.max_wait is none { [] } else { old @limiter.starts }
 
   @limiter.set(limits)
+  unforced = @watermark
   @limiter.enforce_max_wait(edit @watermark, edit @backlog, @latest_tick)
+  if @watermark > unforced { @pausing = :overtaking }
   @limiter.enforce_max_held(edit @watermark, edit @backlog)
+  if @pausing is :overtaking and limits.max_wait is none {
+    @pausing = :usual
+    restore_pauses(edit @pausing, edit @straggler, edit @feeds, @tallies, @watermark)
+  }
 }
 
 // Removes and returns the next released item, or returns none if no more are released yet.
@@ -545,7 +568,8 @@ pub fn Merger.status(self, id: Id) -> Status? {
 
 // Whether you should stop reading a feed for now, because it's more than its `max_lead` ahead, or
 // it's ahead with more than its `pause_above` of items held. Items that were already on their way
-// can still be pushed. No feed is paused while every active one is ahead.
+// can still be pushed. No feed is paused while every active one is ahead, or from when `max_wait`
+// releases an item until no active feed is behind or that limit is removed.
 pub fn Merger.is_paused(self, id: Id) -> Bool {
   claim result == (@feeds.get(id) is some(asked) and should_pause(asked, @watermark))
 
@@ -610,9 +634,21 @@ fn time_silences<Id: Key>(
   }
 }
 
-// When the usual rules return, they can pause a feed whose silence was being timed. This forgets
-// that silence, so that the feed has its whole timeout when it resumes.
-fn restore_pauses<Id: Key>(edit all: Map<Id, Feed>, tallies: Map<Id, Tally>, combined: Moment) {
+// Ends a call that began with no feed being paused, by going back to the usual rules if the reason
+// has gone. They can pause a feed whose silence was being timed. That silence is forgotten, so that
+// the feed has its whole timeout when it resumes.
+fn restore_pauses<Id: Key + Copy + Owned>(
+  edit pausing: Pausing,
+  edit straggler: Id?,
+  edit all: Map<Id, Feed>,
+  tallies: Map<Id, Tally>,
+  combined: Moment,
+) {
+  if pausing is :overtaking and not is_any_behind(edit straggler, all, combined) {
+    pausing = :usual
+  }
+
+  if pausing is not :usual { return }
   for id, edit feed in all {
     if feed.is_paused(combined, has_too_many(tallies, id, combined)) { feed.forget_silence() }
   }
@@ -637,7 +673,7 @@ inline fn advance<Id: Key + Copy + Owned>(
 ) {
   claim watermark == max(old watermark, allowed_by(all, past_newest))
 
-  pausing = :usual
+  if pausing is :capped(_) { pausing = :usual }
 
   // A limit can overtake a feed between its pushes, and then each push gets past the combined
   // watermark again. While the straggler is still behind, that can't move it.
@@ -660,6 +696,21 @@ inline fn advance<Id: Key + Copy + Owned>(
   } else {
     watermark = lowest
   }
+}
+
+// Whether any active feed is behind the combined watermark. The straggler is asked first.
+fn is_any_behind<Id: Key + Copy + Owned>(
+  edit straggler: Id?,
+  all: Map<Id, Feed>,
+  combined: Moment,
+) -> Bool {
+  if straggler is some(id) and all.get(id) is some(feed) and feed.is_behind(combined) {
+    return true
+  }
+
+  lowest = survey(all).lowest else return false
+  if lowest < combined { straggler = active_feed_at(all, lowest) }
+  lowest < combined
 }
 
 fn active_feed_at<Id: Key + Copy + Owned>(all: Map<Id, Feed>, watermark: Moment) -> Id? {

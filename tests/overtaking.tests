@@ -2,7 +2,7 @@
 
 import feedmerge { Limits, Merger, Options }
 import random
-import ./helpers { at, clock, merger_of, send }
+import ./helpers { at, clock, drain, merger_of, send }
 
 const counted = Options { watermark: :fixed_lag(0s), pause_above: 1 }
 const leashed = Options { watermark: :fixed_lag(0s), max_lead: 5s }
@@ -13,6 +13,95 @@ fn stuck(a: Options, b: Options = Options {}) -> Merger<Text, Text> {
   merger.join("a", a)
   merger.set_limits(Limits { max_wait: 10s })
   merger
+}
+
+// `max_wait` has released a's 1 and 2, and a would be paused by the usual rules.
+fn overtaken(a: Options = counted, b: Options = Options {}) -> Merger<Text, Text> {
+  var merger = stuck(a, b)
+  for seconds in [1, 2] { send(edit merger, "a", seconds) }
+  expect merger.is_paused("a")
+  for seconds in [0, 10] { merger.tick(clock(seconds)) }
+  expect drain(edit merger) == "a1 a2"
+  for seconds in [11, 12, 13] { send(edit merger, "a", seconds) }
+  expect merger.status("a")?.state == :running and not merger.is_paused("a")
+  merger
+}
+
+test "no feed is paused until the one that was overtaken is level, or ahead" {
+  var merger = overtaken(each(counted, leashed))
+  merger.declare("b", at(2))
+  expect not merger.is_paused("a")
+  merger.declare("b", each(at(2) + 1us, at(3)))
+  expect merger.is_paused("a")
+}
+
+test "removing max_wait ends the spell, and neither setting it again nor max_held starts one" {
+  var merger = stuck(leashed)
+  send(edit merger, "a", 1)
+  for seconds in [0, 10] { merger.tick(clock(seconds)) }
+  send(edit merger, "a", 20)
+  expect merger.status("a")?.state == :running
+  merger.set_limits(Limits {})
+  expect merger.is_paused("a")
+  merger.set_limits(Limits { max_wait: 10s, max_held: 1 })
+  expect merger.is_paused("a")
+  send(edit merger, "a", 30)
+  expect merger.watermark == at(20) + 1us and merger.forced() == 2 and merger.is_paused("a")
+}
+
+test "a shorter max_wait that releases an item starts a spell" {
+  var merger = stuck(leashed)
+  send(edit merger, "a", 1)
+  for seconds in [0, 5] { merger.tick(clock(seconds)) }
+  send(edit merger, "a", 20)
+  expect merger.is_paused("a")
+  merger.set_limits(Limits { max_wait: 5s })
+  expect merger.forced() == 1 and not merger.is_paused("a")
+}
+
+test "a feed that joins behind prolongs a spell, but doesn't start one" {
+  var merger = overtaken()
+  merger.join("c")
+  merger.declare("b", at(3))
+  expect not merger.is_paused("a")
+  merger.declare("c", at(3))
+  expect merger.is_paused("a")
+  merger.join("d")
+  expect merger.is_paused("a")
+}
+
+test "a spell goes on if max_held overtakes a feed in the push with which it catches up" {
+  var merger = overtaken(b: Options { watermark: :fixed_lag(0s) })
+  merger.set_limits(Limits { max_wait: 10s, max_held: 3 })
+  send(edit merger, "b", 3)
+  expect merger.watermark == at(3) + 1us and not merger.is_paused("a")
+}
+
+type Ending = push | declaration | leaving | timeout | removal
+
+test "whichever call ends a spell pauses a feed at once, which later has its whole timeout" {
+  a = Options { ..counted, idle_after: 8s }
+  var merger = overtaken(a, Options { watermark: :fixed_lag(0s), idle_after: 12s })
+  merger.join("c")
+  merger.declare("c", at(3))
+  merger.tick(clock(11))
+  match each(Ending.all) {
+    :push => send(edit merger, "b", 3)
+    :declaration => merger.declare("b", at(3))
+    :leaving => merger.leave("b")
+    :timeout => merger.tick(clock(12))
+    :removal => merger.set_limits(Limits {})
+  }
+
+  expect merger.is_paused("a")
+  for id in merger.feed_ids() {
+    if id != "a" { merger.leave(id) }
+  }
+
+  for seconds in [19, 26] { merger.tick(clock(seconds)) }
+  expect merger.status("a")?.state == :running
+  merger.tick(clock(27))
+  expect merger.status("a")?.state == :idle
 }
 
 test "a reader that obeys the pauses gets each item max_wait after it arrived" {

@@ -81,6 +81,20 @@ test "a feed that a limit keeps overtaking stays cheap, while another is further
   expect merger.forced() == item_count and merger.holdup() == 0
 }
 
+test "calls stay cheap while max_wait is overtaking a feed, however many are level or ahead" {
+  var merger = crowd(:declared)
+  merger.set_limits(Limits { max_wait: 0s })
+  expect merger.push(0, at(0), 0) is :accepted
+  merger.tick(clock(0))
+  watermark = each(merger.watermark, at(1))
+  for id in 2..feed_count {
+    merger.declare(id, watermark)
+    expect merger.push(id, at(1), 0) is :accepted
+  }
+
+  expect merger.forced() == 1 and merger.holdup() == 1
+}
+
 test "limits stay cheap when nothing is taken, even if they're loosened and tightened" {
   half = item_count / 2
   limits = each(Limits { max_held: half }, Limits { max_wait: half * 1s })
