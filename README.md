@@ -171,22 +171,24 @@ Of any run of calls, whatever its limits (proved.stet):
 - A feed's watermark is the later of what it has declared and, if it has a lag, its newest item less a lag that its options allow.
 - A feed is idle only if it has been silent for its whole `idle_after`, timed from the first tick after it was last heard or paused. A later tick that finds that time used up does set it aside.
 - A feed is paused exactly as Pausing says below. Only the items accepted since it last joined count.
+- Once a tick has forced an item out, no feed is paused for as long as one that was then behind stays active and behind, unless `max_wait` is removed.
 - If you tick just after an item is accepted and leave the limits alone, it has been released by any tick that's `max_wait` later, whatever the feeds do.
 - Limits that are set at the start force nothing out of a run that's too short to reach them: one whose ticks span less than `max_wait`, and that has at most `max_held` calls.
 
 Of each call:
 - **Items.** An item is handed back as late, unchanged, exactly when it's behind the combined watermark. `next` returns an item exactly when a waiting one is before that watermark.
 - **Jumps.** An item that's too far ahead is handed back unchanged, and leaves the whole Merger just as it was. Below, "a push" leaves out such items.
-- **The combined watermark** never goes backward, and only a limit moves it past an active feed's watermark. It's never behind the lowest active feed's. With no feed active, every item is released, and it moves no further than that takes.
+- **The combined watermark** never goes backward, and only a limit moves it past an active feed's watermark. While a feed is idle, or none is active, it moves no further than one microsecond past the newest item. Every item that all the active feeds have passed is released, and with no feed idle, it's never behind the lowest active feed's.
 - **Limits.** After every call, no held item's wait has reached `max_wait`, and at most `max_held` items are held. A limit only moves the combined watermark to one microsecond past an item that has waited that long, or that was one too many. `forced()` grows by exactly the items that this releases.
-- **Setting limits.** A new merge has none, and only `set_limits` changes them. That call leaves every feed's watermark, lag and silence alone.
+- **Setting limits.** A new merge has none, and only `set_limits` changes them. That call leaves every feed's watermark, lag and silence alone, except that a pause ends a silence.
 - **Waits.** If there's a `max_wait`, a tick starts the wait of each item that has none. Removing `max_wait` forgets the waits, and nothing else restarts one.
 - **A feed's watermark** never goes backward while the feed is in the merge. A push raises it to the feed's newest item less its lag, and a declaration to the time declared. Nothing else moves it.
 - **A learned lag** stays between `at_least` and `at_most`. An item's *disorder* is how far it's behind its feed's newest. Within those bounds, the lag covers each disorder for `window` more items, and is no longer than the worst in the last two windows' worth of items.
-- **Joining and leaving.** `join` adds a feed with the options that it was given, which never change, and `leave` removes it. A call for one feed leaves the others' watermarks, lags, options and silences alone.
-- **Pausing.** Only an active feed whose watermark is past the combined one can be paused. Such a feed is paused exactly when it's past by more than its `max_lead`, or has more than its `pause_above` of items held. Only its own push or declaration can start a pause.
+- **Joining and leaving.** `join` adds a feed with the options that it was given, which never change, and `leave` removes it. A call for one feed leaves the others' watermarks, lags, options and silences alone, with the same exception.
+- **Pausing.** No feed is paused while every active one is past the combined watermark, or during a spell of overtaking. Otherwise, a feed is paused exactly when it's active and past the combined watermark, and either is past by more than its `max_lead` or has more than its `pause_above` of items held. Only its own push or declaration, or the end of one of those two exceptions, can start a pause.
+- **A spell of overtaking** starts exactly when `max_wait` releases an item, and ends with the first call that leaves no active feed behind the combined watermark, or removes `max_wait`.
 - **The holdup** is the active feed with the lowest watermark, and is never paused.
-- **Idling.** Only `tick` sets a feed aside, and it does so exactly when a silence that an earlier tick found has reached the feed's `idle_after`. A push or a declaration ends a silence, and none is timed while a feed is paused.
+- **Idling.** Only `tick` sets a feed aside, and it does so exactly when a silence that an earlier tick found has reached the feed's `idle_after`. A push, a declaration or a pause ends a silence, and none is timed while a feed is paused.
 - **Reports.** `status`, `is_paused`, `size` and `feed_ids` agree with these rules.
 - **Refusals.** A call is refused only for a feed that's unknown or has already joined, or for an item at the very last Moment. The failure says which, and the call changes nothing.
 
@@ -206,6 +208,6 @@ A negative duration, `max_held` or `pause_above`, a `window` below 1 or an `at_l
 - The defaults of the options, and of a field that's left out of `Limits`.
 - Which pushes and declarations avoid looking at every feed, that limits stay cheap when nothing is taken, and that `pause_above` does when many items are held (tests/scale.tests).
 - That ticks don't use up memory (parts/limiter.tests), and how many times `pause_above` keeps (parts/tally.tests).
-- That a reader who obeys the pauses gets to the end of every feed (tests/bursting.tests).
+- That a reader who obeys the pauses gets to the end of every feed (tests/bursting.tests), and that a stuck feed only delays that reader by `max_wait` (tests/overtaking.tests).
 
 The first two are compared with a slow model (tests/model.tests). It also tries times, lags, leads, jumps, timeouts and waits up to the ends of their ranges, and a clock that goes backward.

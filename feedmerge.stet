@@ -138,14 +138,30 @@ pub type Merger<Id: Key + Ordered + Copy + Owned, T: Owned> {
   // An idle feed may wake up. So while there's one, the combined watermark doesn't move on beyond
   // the items, which would make that feed's next ones late for nothing.
   claim every pub method {
-    if @watermark > old @watermark and any _, feed in @feeds { not feed.is_active() } {
+    if @watermark > old @watermark and has_idle(@feeds) {
       any entry in @waiting() { @watermark <= entry.item.time + 1us }
     }
   }
 
-  // Nor does it lag. Either an active feed is holding it, or everything has been released.
-  claim (any _, feed in @feeds { feed.is_active() and feed.watermark <= @watermark })
-    or (every _, feed in @feeds { not feed.is_active() }) and @front.past_newest <= @watermark
+  // Nor does it lag. Either an active feed is holding it, or everything has been released and
+  // there's no feed, or an idle one.
+  claim is_awaited(@feeds, @watermark)
+    or @front.past_newest <= @watermark and if has_active(@feeds) { has_idle(@feeds) }
+
+  claim is_cap_of(@pausing, @feeds, @watermark, @front.past_newest)
+
+  // A spell of overtaking starts when `max_wait` releases an item, and lasts for just as long as an
+  // active feed is behind and there's a `max_wait`.
+  claim if @is_overtaking() {
+    @limiter.limits.max_wait is not none and is_trailed(@feeds, @watermark)
+  }
+  claim every pub method {
+    @is_overtaking()
+      == (@limiter.limits.max_wait is not none
+        and is_trailed(@feeds, @watermark)
+        and ((old self).is_overtaking()
+          or not @limiter.is_none_overdue(@unforced(old @watermark), @backlog, @latest_tick)))
+  }
 
   // No item is both late and too far ahead, since the watermarks don't outrun the front and a
   // standstill is never negative.
@@ -154,9 +170,7 @@ pub type Merger<Id: Key + Ordered + Copy + Owned, T: Owned> {
   claim if @front.still_since() is some(start) { start <= @latest_tick }
 
   // No silence is being timed for a paused feed, so it has its whole timeout when it resumes.
-  claim every _, feed in @feeds {
-    if should_pause(feed, @watermark) { feed.activity is :heard }
-  }
+  claim if @may_pause() { are_paused_heard(@feeds, @watermark) }
 
   // Only `tick` sets a feed aside, or starts to time its silence.
   claim every pub method except [tick] {
@@ -249,7 +263,7 @@ pub fn Merger.join(edit self, id: Id, options: Options = Options {}) fails Refus
       and feed.activity is :heard
   }
 
-  claim are_same_except(id, @feeds, old @feeds) and @watermark == old @watermark
+  claim @are_others_kept(id, old @feeds) and @watermark == old @watermark
 
   if @feeds.has(id) { fail :already_joined }
   @feeds[id] = Feed.new(options)
@@ -264,7 +278,7 @@ pub fn Merger.join(edit self, id: Id, options: Options = Options {}) fails Refus
 // Removes a feed that has ended. Its items still come out in their turn, and its id may join again.
 pub fn Merger.leave(edit self, id: Id) fails Refusal {
   claim if (old @feeds).has(id) { succeeds } else { fails :unknown_feed }
-  claim not @feeds.has(id) and are_same_except(id, @feeds, old @feeds)
+  claim not @feeds.has(id) and @are_others_kept(id, old @feeds)
 
   if @feeds.swap_remove(id) is none { fail :unknown_feed }
   _ = @max_jumps.swap_remove(id)
@@ -350,7 +364,7 @@ pub inline fn Merger.push(edit self, id: Id, time: Moment, take value: T) -> Out
       and sender.accepted == if result is :accepted { was.accepted + [time] } else { was.accepted }
   }
 
-  claim are_same_except(id, @feeds, old @feeds)
+  claim @are_others_kept(id, old @feeds)
 
   edit feed = @feeds.get(id) else fail :unknown_feed
   if time == end_of_time { fail :time_out_of_range }
@@ -376,6 +390,8 @@ pub inline fn Merger.push(edit self, id: Id, time: Moment, take value: T) -> Out
     :accepted
   }
 
+  prove if @pausing is :usual { are_paused_heard(@feeds, @watermark) }
+
   // Only a feed that wasn't ahead can be the last to catch up with `max_wait`.
   may_restore = @pausing is :capped(_) or @pausing is :overtaking and not was_ahead
 
@@ -388,14 +404,29 @@ pub inline fn Merger.push(edit self, id: Id, time: Moment, take value: T) -> Out
     advance(edit @watermark, edit @straggler, edit @pausing, @feeds, @front.past_newest)
   }
 
+  prove @watermark == max(old @watermark, allowed_by(@feeds, @front.past_newest))
+  prove is_cap_of(@pausing, @feeds, @watermark, @front.past_newest)
+  spec unforced = @watermark
   prove every entry in @backlog.entries() { entry.item.time < @front.past_newest }
   prove @limiter.is_in_step(@backlog, @watermark, @latest_tick)
   prove @limiter.is_none_overdue(@watermark, @backlog, @latest_tick)
   @limiter.enforce_max_held(edit @watermark, edit @backlog)
   prove every entry in @backlog.entries() { entry.item.time < @front.past_newest }
+  proof pauses_nobody(@feeds, old @watermark, @watermark)
+  prove if @pausing is :capped(_) { @watermark == unforced }
+  prove if not may_restore and @pausing is :usual { are_paused_heard(@feeds, @watermark) }
+  spec heard = @feeds
   if may_restore {
     restore_pauses(edit @pausing, edit @straggler, edit @feeds, @tallies, @watermark)
   }
+
+  prove every other: Id {
+    is_kept(@feeds.get(other), heard.get(other), @watermark, @pausing is :usual)
+  }
+
+  prove identical(@feeds.get(id), heard.get(id))
+
+  prove unforced == max(old @watermark, allowed_by(@feeds, @front.past_newest))
 
   outcome
 }
@@ -412,7 +443,7 @@ pub fn Merger.declare(edit self, id: Id, watermark: Moment) fails Refusal {
   }
 
   claim if succeeds { is_raised_to(watermark, @front, old @front) }
-  claim are_same_except(id, @feeds, old @feeds)
+  claim @are_others_kept(id, old @feeds)
 
   edit feed = @feeds.get(id) else fail :unknown_feed
   was_ahead = feed.is_ahead_of(@watermark)
@@ -441,6 +472,9 @@ pub fn Merger.tick(edit self, now: MonotonicTime) {
       and @front.still_since() == ((old @front).still_since() else now)
   }
 
+  // Only `max_wait` can force an item out here.
+  claim @forced() == (old self).forced() or @is_overtaking()
+
   // It starts the wait of each item that has none, if there's a `max_wait`.
   claim if now >= old @latest_tick {
     @limiter.has_started_waits(old @limiter.starts, @accepted_count(), now)
@@ -451,13 +485,15 @@ pub fn Merger.tick(edit self, now: MonotonicTime) {
   } else {
     every id, was in old @feeds {
       @feeds.get(id) is some(feed) and match was.activity {
-        :heard => if should_pause(was, old @watermark) {
+        :heard => if (old self).should_pause(was) or @should_pause(was) {
           feed.activity is :heard
         } else {
           feed.activity == :silent_since(now)
         }
         :silent_since(start) => if was.options.idle_after is some(limit) and now - start >= limit {
           feed.activity is :idle
+        } else if @should_pause(was) {
+          feed.activity is :heard
         } else {
           feed.activity == was.activity
         }
@@ -474,9 +510,7 @@ pub fn Merger.tick(edit self, now: MonotonicTime) {
 
   was_usual = @pausing is :usual
   time_silences(edit @feeds, @tallies, now, @watermark, may_pause: was_usual)
-  prove every _, feed in @feeds {
-    if should_pause(feed, @watermark) { feed.activity is :heard }
-  }
+  prove if was_usual { are_paused_heard(@feeds, @watermark) }
 
   advance(edit @watermark, edit @straggler, edit @pausing, @feeds, @front.past_newest)
   spec backlog_before = @backlog
@@ -489,12 +523,17 @@ pub fn Merger.tick(edit self, now: MonotonicTime) {
   if not was_usual {
     restore_pauses(edit @pausing, edit @straggler, edit @feeds, @tallies, @watermark)
   }
+
+  prove unforced == max(old @watermark, allowed_by(@feeds, @front.past_newest))
 }
 
 // Replaces both limits, which take effect at once. Loosening one takes nothing back. Changing
 // `max_wait` keeps the waits so far, and removing it forgets them.
 pub fn Merger.set_limits(edit self, limits: Limits) {
-  claim @limiter.limits == limits and identical(@feeds, old @feeds)
+  claim @limiter.limits == limits and every id: Id {
+    is_kept(@feeds.get(id), (old @feeds).get(id), @watermark, @may_pause())
+  }
+
   claim @limiter.starts == if limits.max_wait is none { [] } else { old @limiter.starts }
 
   @limiter.set(limits)
@@ -553,7 +592,7 @@ pub fn Merger.feed_ids(self) -> List<Id> {
 pub fn Merger.status(self, id: Id) -> Status? {
   claim (result is none) == not @feeds.has(id)
   claim if result is some(status) and @feeds.get(id) is some(feed) {
-    (status.state is :paused) == should_pause(feed, @watermark)
+    (status.state is :paused) == @should_pause(feed)
       and (status.state is :idle) == (feed.activity is :idle)
       and status.watermark == feed.watermark
       and match feed.options.watermark {
@@ -571,7 +610,7 @@ pub fn Merger.status(self, id: Id) -> Status? {
 // can still be pushed. No feed is paused while every active one is ahead, or from when `max_wait`
 // releases an item until no active feed is behind or that limit is removed.
 pub fn Merger.is_paused(self, id: Id) -> Bool {
-  claim result == (@feeds.get(id) is some(asked) and should_pause(asked, @watermark))
+  claim result == (@feeds.get(id) is some(asked) and @should_pause(asked))
 
   // No feed is told to wait while the combined watermark is waiting for it.
   claim if result {
@@ -590,7 +629,7 @@ pub fn Merger.holdup(self) -> Id? {
   claim if result is some(named) {
     @feeds.get(named) is some(holder)
       and holder.is_active()
-      and holder.watermark <= @watermark
+      and (holder.watermark <= @watermark or @count_from(@watermark) == 0)
       and every id, feed in @feeds {
         if feed.is_active() { (holder.watermark, named) <= (feed.watermark, id) }
       }
@@ -617,7 +656,7 @@ fn time_silences<Id: Key>(
   claim every id, _ in all { (old all).has(id) }
   claim every id, was in old all {
     all.get(id) is some(feed)
-      and feed.is_ticked(was, now, may_pause and should_pause(was, combined))
+      and feed.is_ticked(was, now, may_pause and is_over_limit(was, combined))
   }
 
   // A paused feed is silent because it was asked to be, so that time isn't held against it.
@@ -644,13 +683,37 @@ fn restore_pauses<Id: Key + Copy + Owned>(
   tallies: Map<Id, Tally>,
   combined: Moment,
 ) {
+  proved require every id, feed in all { is_tally_of(tallies.get(id), feed, combined) }
+  claim pausing
+    == if old pausing is :overtaking and not is_trailed(old all, combined) {
+      :usual
+    } else {
+      old pausing
+    }
+
+  claim every id: Id {
+    is_kept(all.get(id), (old all).get(id), combined, pausing is :usual)
+  }
+
+  claim survey(all).lowest == survey(old all).lowest and has_idle(all) == has_idle(old all)
+  claim is_awaited(all, combined) == is_awaited(old all, combined)
+  claim is_trailed(all, combined) == is_trailed(old all, combined)
+  claim if pausing is :usual { are_paused_heard(all, combined) }
+
   if pausing is :overtaking and not is_any_behind(edit straggler, all, combined) {
     pausing = :usual
   }
 
   if pausing is not :usual { return }
   for id, edit feed in all {
+    spec was = feed
+    prove has_too_many(tallies, id, combined) == is_past_its_count(feed, combined)
     if feed.is_paused(combined, has_too_many(tallies, id, combined)) { feed.forget_silence() }
+    prove feed.is_kept(was, is_over_limit(was, combined))
+  }
+
+  prove every id, was in old all {
+    all.get(id) is some(feed) and feed.is_kept(was, is_over_limit(was, combined))
   }
 }
 
@@ -672,6 +735,8 @@ inline fn advance<Id: Key + Copy + Owned>(
   past_newest: Moment,
 ) {
   claim watermark == max(old watermark, allowed_by(all, past_newest))
+  claim is_cap_of(pausing, all, watermark, past_newest)
+  claim (pausing is :overtaking) == (old pausing is :overtaking and pausing is not :capped(_))
 
   if pausing is :capped(_) { pausing = :usual }
 
@@ -704,6 +769,8 @@ fn is_any_behind<Id: Key + Copy + Owned>(
   all: Map<Id, Feed>,
   combined: Moment,
 ) -> Bool {
+  claim result == is_trailed(all, combined)
+
   if straggler is some(id) and all.get(id) is some(feed) and feed.is_behind(combined) {
     return true
   }
@@ -733,18 +800,18 @@ fn survey<Id: Key>(all: Map<Id, Feed>) -> Survey {
     any _, feed in all { feed.is_active() and feed.watermark == time }
   }
 
-  claim result.has_idle == any _, feed in all { not feed.is_active() }
+  claim result.has_idle == has_idle(all)
 
-  var lowest: Moment? = none, has_idle = false
+  var lowest: Moment? = none, found_idle = false
   for _, feed in all {
     if feed.is_active() {
       lowest = min(lowest else feed.watermark, feed.watermark)
     } else {
-      has_idle = true
+      found_idle = true
     }
   }
 
-  Survey { lowest, has_idle }
+  Survey { lowest, has_idle: found_idle }
 }
 
 // The rest is only for claims.
@@ -780,7 +847,7 @@ spec fn Merger.unforced(self, before: Moment) -> Moment {
 // How far the feeds let the combined watermark go.
 spec fn allowed_by<Id: Key>(all: Map<Id, Feed>, past_newest: Moment) -> Moment {
   lowest = survey(all).lowest else return past_newest
-  if survey(all).has_idle { min(lowest, past_newest) } else { lowest }
+  if has_idle(all) { min(lowest, past_newest) } else { lowest }
 }
 
 // The rule for jumps, in terms of the limit that the caller gave. Its sum is exact, not clamped.
@@ -797,11 +864,63 @@ spec fn is_raised_to(time: Moment, now: Front, before: Front) -> Bool {
     and now.still_since() == if time > before.time() { none } else { before.still_since() }
 }
 
-// The rule for pausing, in terms of the options that the caller gave.
-spec fn should_pause(feed: Feed, combined: Moment) -> Bool {
+spec fn has_active<Id: Key>(all: Map<Id, Feed>) -> Bool {
+  any _, feed in all { feed.is_active() }
+}
+
+spec fn has_idle<Id: Key>(all: Map<Id, Feed>) -> Bool {
+  any _, feed in all { not feed.is_active() }
+}
+
+// Whether an active feed has yet to get past the combined watermark.
+spec fn is_awaited<Id: Key>(all: Map<Id, Feed>, combined: Moment) -> Bool {
+  any _, feed in all { feed.is_active() and feed.watermark <= combined }
+}
+
+// Whether an active feed is behind the combined watermark. One that's level with it isn't.
+spec fn is_trailed<Id: Key>(all: Map<Id, Feed>, combined: Moment) -> Bool {
+  any _, feed in all { feed.is_active() and feed.watermark < combined }
+}
+
+// Whether `:capped` is used exactly when its comment says, with every item released.
+spec fn is_cap_of<Id: Key>(
+  pausing: Pausing,
+  all: Map<Id, Feed>,
+  combined: Moment,
+  past_newest: Moment,
+) -> Bool {
+  if pausing is :capped(reached) {
+    past_newest <= combined < reached
+      and (every _, feed in all { not feed.is_active() or feed.watermark >= reached })
+      and has_idle(all)
+  } else {
+    is_awaited(all, combined) or not has_active(all)
+  }
+}
+
+internal spec fn Merger.is_overtaking(self) -> Bool { @pausing is :overtaking }
+
+// Whether neither exception to pausing applies.
+internal spec fn Merger.may_pause(self) -> Bool {
+  is_awaited(@feeds, @watermark) and not @is_overtaking()
+}
+
+internal spec fn Merger.should_pause(self, feed: Feed) -> Bool {
+  @may_pause() and is_over_limit(feed, @watermark)
+}
+
+// The usual rule for pausing, in terms of the options that the caller gave.
+spec fn is_over_limit(feed: Feed, combined: Moment) -> Bool {
   feed.activity is not :idle
     and (is_past_its_lead(feed, combined)
       or feed.watermark > combined and is_past_its_count(feed, combined))
+}
+
+// Whether no silence is being timed for any feed that the usual rule pauses.
+spec fn are_paused_heard<Id: Key>(all: Map<Id, Feed>, combined: Moment) -> Bool {
+  every _, feed in all {
+    if is_over_limit(feed, combined) { feed.activity is :heard }
+  }
 }
 
 // Its sum is exact, not clamped.
@@ -818,7 +937,7 @@ spec fn is_past_its_count(feed: Feed, combined: Moment) -> Bool {
 proof fn pauses_nobody<Id: Key>(all: Map<Id, Feed>, from: Moment, to: Moment) {
   require from <= to
   claim every _, feed in all {
-    if should_pause(feed, to) { should_pause(feed, from) }
+    if is_over_limit(feed, to) { is_over_limit(feed, from) }
   }
 }
 
@@ -830,7 +949,14 @@ spec fn is_tally_of(found: Tally?, feed: Feed, combined: Moment) -> Bool {
     and tally.last_combined <= combined
 }
 
-// Whether every feed but one is just as it was, and no other has come or gone.
-spec fn are_same_except<Id: Key>(id: Id, now: Map<Id, Feed>, before: Map<Id, Feed>) -> Bool {
-  every other: Id { other == id or identical(now.get(other), before.get(other)) }
+// Whether a feed hasn't come or gone, and is just as it was, except that a pause ends its silence.
+spec fn is_kept(now: Feed?, before: Feed?, combined: Moment, may_pause: Bool) -> Bool {
+  was = before else return now is none
+  now is some(feed) and feed.is_kept(was, may_pause and is_over_limit(was, combined))
+}
+
+spec fn Merger.are_others_kept(self, id: Id, before: Map<Id, Feed>) -> Bool {
+  every other: Id {
+    other == id or is_kept(@feeds.get(other), before.get(other), @watermark, @may_pause())
+  }
 }

@@ -122,17 +122,19 @@ pub fn watch(watched: Int, steps: [Step]) -> Watch {
   }
 
   // A feed isn't paused for items that aren't its own, or were handed back, or have been released.
-  // Nor does one that's ahead run on with too many held.
+  // Nor does one that's ahead run on with too many held, except while no feed may be paused.
   claim if result.history is some(history) and result.merger.status(watched) is some(status) {
-    is_paused_fairly(status, history, result.merger.watermark)
+    is_paused_fairly(status, history, result.merger.watermark, result.merger.may_pause())
   }
 
   var state = Watch { merger: Merger.new() }
   for step in steps {
     // The laws follow from this, which each step preserves.
     invariant is_within_reach(state) and matches_history(state, watched) and not state.has_misjudged
+    invariant has_noted_pause(state, watched)
 
     watch_step(edit state, watched, step) catch _ {}
+    note_pause(edit state, watched)
   }
 
   state
@@ -140,6 +142,7 @@ pub fn watch(watched: Int, steps: [Step]) -> Watch {
 
 fn watch_step(edit state: Watch, watched: Int, step: Step) {
   proved require is_within_reach(state) and matches_history(state, watched)
+  proved require has_noted_pause(state, watched)
   claim is_within_reach(state)
   claim matches_history(state, watched)
   claim state.has_misjudged == (old state).has_misjudged
@@ -195,6 +198,17 @@ fn watch_step(edit state: Watch, watched: Int, step: Step) {
   }
 }
 
+// A pause ends a silence, even if it's over before the next tick.
+fn note_pause(edit state: Watch, watched: Int) {
+  proved require matches_history(state, watched)
+  claim matches_history(state, watched) and has_noted_pause(state, watched)
+  claim identical(state, Watch { ..old state, history: state.history })
+
+  if state.merger.is_paused(watched) and edit state.history is some(history) {
+    history.silent_from = none
+  }
+}
+
 // Logs a time that was accepted or declared.
 fn Watch.note(edit self, time: Moment) {
   if time > @front { @still_from = none }
@@ -219,15 +233,20 @@ pub spec fn is_fair(status: Status, history: History, clock: MonotonicTime) -> B
     }
 }
 
-pub spec fn is_paused_fairly(status: Status, history: History, combined: Moment) -> Bool {
+pub spec fn is_paused_fairly(
+  status: Status,
+  history: History,
+  combined: Moment,
+  may_pause: Bool,
+) -> Bool {
   lead = status.watermark.micros() - combined.micros()
   held = history.accepted.count(time => time >= combined)
   is_within_both = (if history.options.max_lead is some(most) { lead <= most.micros() })
     and if history.options.pause_above is some(most) { held <= most }
 
   match status.state {
-    :paused => lead > 0 and not is_within_both
-    :running => lead <= 0 or is_within_both
+    :paused => may_pause and lead > 0 and not is_within_both
+    :running => not may_pause or lead <= 0 or is_within_both
     :idle => true
   }
 }
@@ -253,7 +272,7 @@ spec fn is_overdue(history: History, clock: MonotonicTime) -> Bool {
   has_timed_out(history, clock) and history.silent_from != clock
 }
 
-// These two hold between one step and the next.
+// These three hold between one step and the next.
 spec fn is_within_reach(state: Watch) -> Bool {
   state.merger.watermark <= state.furthest
     and (every entry in state.merger.waiting() { entry.item.time < state.furthest })
@@ -271,10 +290,18 @@ spec fn matches_history(state: Watch, watched: Int) -> Bool {
     and feed.accepted == history.accepted
     and is_promised(feed.watermark, history)
     and match feed.activity {
-      :heard => history.silent_from is none
+      :heard => history.silent_from is none or state.merger.should_pause(feed)
       :silent_since(start) => history.silent_from == start and not is_overdue(history, state.clock)
       :idle => has_timed_out(history, state.clock)
     }
+}
+
+spec fn has_noted_pause(state: Watch, watched: Int) -> Bool {
+  if state.history is some(history)
+      and state.merger.members().get(watched) is some(feed)
+      and state.merger.should_pause(feed) {
+    history.silent_from is none
+  }
 }
 
 spec fn matches_front(state: Watch) -> Bool {
@@ -428,6 +455,8 @@ pub fn keeps_reading(
   merger.tick(now)
   if merger.forced() == forced or not is_behind(merger, stuck) { return true }
   for step in steps {
+    invariant merger.is_overtaking()
+
     if step is :set_limits(limits) {
       if limits.max_wait is none { return true }
       merger.set_limits(limits)
@@ -448,11 +477,13 @@ fn is_behind(merger: Merger<Int, Int>, id: Int) -> Bool {
 }
 
 // Returns whether a feed that's free to send still is, after any call but its own push or
-// declaration.
+// declaration. Only the end of an exception to pausing can change that.
 pub fn stays_free(edit merger: Merger<Int, Int>, watched: Int, step: Step) -> Bool {
   proved require not merger.is_paused(watched)
   proved require if step is :push(id, _) | :declare(id, _) { id != watched }
-  claim if succeeds { result }
+  claim if succeeds {
+    result or not (old merger).may_pause() and merger.may_pause()
+  }
 
   if step is :set_limits(limits) { merger.set_limits(limits) } else { call(edit merger, step) }
   prove merger.watermark >= (old merger).watermark

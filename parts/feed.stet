@@ -138,6 +138,11 @@ pub spec fn Feed.is_ticked(self, was: Feed, now: MonotonicTime, was_paused: Bool
   identical(self, Feed { ..was, activity })
 }
 
+// Whether nothing has changed, except that a feed that's now paused has no silence.
+pub spec fn Feed.is_kept(self, was: Feed, is_paused: Bool) -> Bool {
+  identical(self, Feed { ..was, activity: if is_paused { :heard } else { was.activity } })
+}
+
 // How many of the items with these times haven't been released.
 pub spec fn count_held(times: [Moment], combined: Moment) -> Int {
   times.count(time => time >= combined)
