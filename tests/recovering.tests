@@ -1,0 +1,36 @@
+// Follows README.md's cure for true items that were handed back as too far ahead.
+
+import feedmerge { Item, Merger, Options }
+import ./helpers { at, clock, merger_of, send }
+
+const options = Options { watermark: :fixed_lag(0s), max_jump: 60s }
+
+// Pushes an item that must be too far ahead, and returns it.
+fn refused(edit merger: Merger<Text, Text>, id: Str, seconds: Int) -> Item<Text, Text> {
+  :too_far(item) = merger.push(id, at(seconds), "") else panic("it should be too far ahead")
+  item
+}
+
+// Does as README.md says, and expects every item to be accepted.
+fn recover(edit merger: Merger<Text, Text>, items: [Item<Text, Text>], now: Moment) {
+  merger.declare(items[0].feed, now)
+  for item in items {
+    expect merger.push(item.feed, item.time, item.value) == :accepted
+  }
+}
+
+test "the cure works after a delayed item has ended a standstill" {
+  var merger = merger_of(["a"], options)
+  send(edit merger, "a", 10)
+  for seconds in [0, 28_800] { merger.tick(clock(seconds)) }
+  send(edit merger, "a", 11)
+  items = [refused(edit merger, "a", 28_810), refused(edit merger, "a", 28_850)]
+  recover(edit merger, items, at(28_860))
+}
+
+test "the cure works after a first time that's far too early" {
+  var merger = merger_of(["a"], options)
+  send(edit merger, "a", 0)
+  items = [refused(edit merger, "a", 1_800_000_000), refused(edit merger, "a", 1_800_000_040)]
+  recover(edit merger, items, at(1_800_000_050))
+}
