@@ -1,6 +1,7 @@
 // Follows README.md's cure for true items that were handed back as too far ahead.
 
 import feedmerge { Item, Merger, Options }
+import random
 import ./helpers { at, clock, merger_of, send }
 
 const options = Options { watermark: :fixed_lag(0s), max_jump: 60s }
@@ -33,4 +34,27 @@ test "the cure works after a first time that's far too early" {
   send(edit merger, "a", 0)
   items = [refused(edit merger, "a", 1_800_000_000), refused(edit merger, "a", 1_800_000_040)]
   recover(edit merger, items, at(1_800_000_050))
+}
+
+// The items come from several feeds, out of order, with ties, and with gaps beyond `max_jump`.
+test "the cure gets every item accepted, whatever the feeds were doing" (seed: u64) {
+  ids = ["a", "b", "c"]
+  var merger = merger_of([]), rng = random.new(seed)
+  for id in ids {
+    merger.join(id, Options {
+      watermark: if rng.below(3) == 0 { :declared } else { :fixed_lag(rng.below(3) * 1s) },
+      idle_after: rng.below(4) * 1s,
+      max_jump: rng.below(6) * 1s,
+    })
+  }
+
+  send(edit merger, "a", 0)
+  var items = List<Item<Text, Text>>()
+  for now in 0..1 + rng.below(12) {
+    if rng.below(2) == 0 { merger.declare(ids[rng.below(3)], at(rng.below(10))) }
+    items.push(refused(edit merger, ids[rng.below(3)], 100 + rng.below(20)))
+    merger.tick(clock(now))
+  }
+
+  recover(edit merger, items, at(120))
 }
