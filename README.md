@@ -137,17 +137,18 @@ Without a `max_jump`, an item from the year 3000 is believed, and can keep its f
 - The *front* is the latest time that any feed has had accepted or has declared, including feeds that have left. While it's still at `beginning_of_time`, no item is too far ahead.
 - Its *standstill* runs from the first `tick` after it last moved to the latest one. So as long as you tick, live feeds carry on by themselves after a quiet night, unless something old arrives first (see below).
 - An item's *allowance* is its feed's `max_jump` plus the standstill. If it's past the front by more than that, `push` hands it back as `:too_far(item)`. That changes nothing and isn't a sign of life, and you may push the item again later.
-- To confirm a real jump, `declare` a time within `max_jump` of the item, and push it again. A declaration also raises the feed's watermark, so choose a time before which you expect nothing more from that feed.
 
-**Any move of the front ends its standstill, however small.** If the first item after a quiet night is a delayed one that moves the front by a second, every live item is then too far ahead, and ticking won't cure that. Declare a current time that you trust, and push those items again.
+**To confirm a real jump,** take the true items that were handed back, from every feed. `declare` the *earliest* one's time for its feed, and push them all again in time order, before any newer ones. If one is still too far ahead, declare its time too, and go on from it. They're then all accepted, unless a limit makes one late. Don't declare the current time, since a declaration raises the feed's watermark, and can make every item before it late. If that feed may yet send something earlier, you can declare up to `max_jump` before the item.
+
+**Any move of the front ends its standstill, however small.** If the first item after a quiet night is a delayed one that moves the front by a second, every live item is then too far ahead, and ticking won't cure that. Confirm the jump, as above.
 
 No rule can always tell a wrong time from a true one. These get through:
 
 | What's believed | What it does | What you can do |
 |-|-|-|
 | A wrong time within the allowance | It moves the front, and true items can be late until they reach it. | Keep `max_jump` close to the longest true step, counting any difference between the feeds' clocks. A standstill widens the allowance, so for a tighter check, compare times with a clock that you trust before you push. |
-| The merge's very first time, far too early | True items come back as too far ahead. | Declare a starting time that you trust before the first push. If it has already happened, declare a true time, and push those items again. |
-| The merge's very first time, far too late | Everything can be late from then on, as without the option. | Declare a starting time that you trust before the first push. If it has already happened, have every feed leave, take the remaining items, and start a new Merger. |
+| The merge's very first time, far too early | True items come back as too far ahead. | Before the first push, declare a starting time that you trust, no later than the earliest item that you expect. If it has already happened, confirm the jump, as above. |
+| The merge's very first time, far too late | Everything can be late from then on, as without the option. | Declare such a starting time. If it has already happened, have every feed leave, take the remaining items, and start a new Merger. |
 
 ## Things to know
 - An item is released when the combined watermark is *after* its time, since until then another item could tie with it.
@@ -209,5 +210,6 @@ A negative duration, `max_held` or `pause_above`, a `window` below 1 or an `at_l
 - Which pushes and declarations avoid looking at every feed, that limits stay cheap when nothing is taken, and that `pause_above` does when many items are held (tests/scale.tests).
 - That ticks don't use up memory (parts/limiter.tests), and how many times `pause_above` keeps (parts/tally.tests).
 - That a reader who obeys the pauses gets to the end of every feed (tests/bursting.tests), and that a stuck feed only delays that reader by `max_wait` (tests/overtaking.tests).
+- That confirming a jump gets the items accepted, and not late (tests/recovering.tests).
 
 The first two are compared with a slow model (tests/model.tests). It also tries times, lags, leads, jumps, timeouts and waits up to the ends of their ranges, and a clock that goes backward.
