@@ -1,8 +1,5 @@
 # Notes
 
-## Open questions about the spec
-- **Is it right that `pause_above` doesn't pause a feed that the merge is waiting for?** The ticket makes no exception, but that clashes with rule 6. A feed with a lag, or one that declares, can have too many items held that only its own next push or declaration can release. Paused, it would never be read or set aside, and the merge would stop for good. So the count only pauses a feed whose watermark is past the combined one, and any other feed can go over it. That covers every feed that's level with the combined watermark or behind it, and not just the one that `holdup` names. Otherwise a straggler that kept waking up would keep pausing a dead feed, which would never use up its timeout (rule 5), and would stall the merge too.
-
 ## Rules that must always hold
 1. Items come out in time order. Ties follow the fixed feed order, and then the order in which they were pushed.
 2. No item is lost or repeated. It comes out once, or it's handed back as late or as too far ahead. It's late only if it's behind the released position. It's too far ahead only if the front has moved, and the item is past it by more than its feed's `max_jump` plus the standstill.

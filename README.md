@@ -115,7 +115,7 @@ In every call the other rules act first, and `forced()` counts only what a limit
 What they cost:
 - **During such a spell, only the limits bound what's held.** `max_lead` and `pause_above` do nothing, so a fast feed can pile up all that it sends in one `max_wait`. Set a `max_held` if that could be too much.
 - **The items of a feed that stays further behind than the limits allow are late.** A limit can't tell a slow feed from a fast one. So one fast clock, or a wrong time that's believed, can make the *other* feeds' items late, even while those feeds are active. `max_jump` guards against a wild time (see below), and a rising `forced()` tells you that a limit is at work.
-- **A limit can overtake a paused feed.** The items that you left unread can then be late, even though the feed sent them on time.
+- **A limit can overtake a paused feed.** The items that you left unread can then be late, even though the feed sent them on time. If that's worse than holding them, give that feed no `max_lead` or `pause_above`, or keep pushing its items while it's paused.
 - **The interval between ticks adds to `max_wait`, up to twice.** A wait doesn't start until the next tick, and isn't found to be over until a tick either. With a tick each second and a `max_wait` of 2.5 s, an item can be held for up to 4 s. With no ticks, `max_wait` does nothing.
 - **`max_held` doesn't count released items.** They take memory until you call `next`.
 
@@ -131,6 +131,8 @@ What they cost:
 
 **A feed that the merge is waiting for is never paused,** however many of its items are held. That's any feed whose watermark isn't past the combined one, including the holdup. Its items can't be released until it sends more, so pausing it would stall the merge. So a feed can go over its `pause_above` by what it sends within its lag, or between its declarations. For a hard bound as well, set a `max_held` that's well above the sum of the feeds' counts.
 
+**A count below what a feed sends within its lag makes feeds take turns,** an item or two at a time, since each is paused as soon as it's ahead. So return to a feed as soon as it resumes, by asking `is_paused` again after each push, and not once a tick. Or choose a count well above that.
+
 ## Wrong timestamps
 Without a `max_jump`, an item from the year 3000 is believed, and can keep its feed paused. As soon as no other active feed holds the combined watermark back, it can follow, and then everything is late. With a `max_wait`, that happens when the item's wait is over, even if other feeds are active. **So give a `max_jump` to every feed whose times you don't trust,** since one without it can do that to them all.
 
@@ -142,11 +144,14 @@ Without a `max_jump`, an item from the year 3000 is believed, and can keep its f
 
 **Any move of the front ends its standstill, however small.** If the first item after a quiet night is a delayed one that moves the front by a second, every live item is then too far ahead, and ticking won't cure that. Confirm the jump, as above.
 
+**A feed whose link is slower than `max_jump` can shut out one that was quiet.** The slow feed becomes the front and keeps moving it, so there's no standstill, and the punctual feed's items are all too far ahead. Make `max_jump` longer than the difference between the feeds' delays. If it has already happened, confirm the jump.
+
 No rule can always tell a wrong time from a true one. These get through:
 
 | What's believed | What it does | What you can do |
 |-|-|-|
 | A wrong time within the allowance | It moves the front, and true items can be late until they reach it. | Keep `max_jump` close to the longest true step, counting any difference between the feeds' clocks. A standstill widens the allowance, so for a tighter check, compare times with a clock that you trust before you push. |
+| Any time before a declaration that's far ahead, such as "closed until Monday" | The declaration has moved the front, so `max_jump` lets every earlier time through, from any feed, even if that one leaves. | Have a feed that closes `leave` instead, and `join` again when it opens. Or compare times with a clock that you trust before you push. |
 | The merge's very first time, far too early | True items come back as too far ahead. | Before the first push, declare a starting time that you trust, no later than the earliest item that you expect. If it has already happened, confirm the jump, as above. |
 | The merge's very first time, far too late | Everything can be late from then on, as without the option. | Declare such a starting time. If it has already happened, have every feed leave, take the remaining items, and start a new Merger. |
 
@@ -155,8 +160,10 @@ No rule can always tell a wrong time from a true one. These get through:
 - When every feed is idle or has left, all the items are released, and the combined watermark moves just past the newest.
 - Without a `max_held`, nothing limits how many items are held. To keep that low without making items late, set `max_lead` or `pause_above`, and obey `is_paused`. Both only pause a feed whose watermark is ahead, so a `:declared` feed has to declare as it goes, or it's never paused.
 - **Read the clock as you call `tick`,** and not before a wait. An old reading can cut a feed's timeout, or an item's wait, short by its age.
+- Paused feeds that have died time out one after another, since each one's timeout only starts when it resumes. So eight of them can hold their items for eight timeouts. Have a feed `leave` when you know that it's gone, or set a `max_wait`.
 - A feed that you don't read looks silent. If your own loop has been held up, push what has arrived from every feed that isn't paused before you tick.
-- A push or a `next` takes time in proportion to the logarithm of the items that haven't been taken. With limits that's an average, since one call can release many items. `tick`, `holdup` and `leave` look at every feed, and so does a push or a declaration with which a feed gets past the combined watermark, or wakes up past it, unless another feed is known to be still behind. In bench/main.stet, an item takes under 0.1 µs with 8 feeds, 0.4 µs with half a million items held, and 1 µs when 1,000 feeds take strict turns. When a limit releases every item and none is taken, it's 0.1 to 0.2 µs.
+- A push or a `next` takes time in proportion to the logarithm of the items that haven't been taken. With limits that's an average, since one call can release many items. `tick`, `holdup` and `leave` look at every feed, and so does a push or a declaration with which a feed gets past the combined watermark, or wakes up past it, unless another feed is known to be still behind. So can one with which a feed draws level after `max_wait` has overtaken it, any call that ends an exception to pausing, and, while a feed is idle, a push that reaches the lowest active watermark. In bench/main.stet, an item takes under 0.1 µs with 8 feeds, 0.4 µs with half a million items held, and 1 µs when 1,000 feeds take strict turns. When a limit releases every item and none is taken, it's 0.1 to 0.2 µs.
+- So feeds that take strict turns can cost time in proportion to their number, for every item. With thousands of them, push several of a feed's items before you go on to the next.
 - `is_paused` and `status` take the same time however many items are held. For a feed with a `pause_above`, the merge keeps up to that many times plus one, and no more than the feed has ever had held at once. A push also takes time in proportion to the logarithm of that number. In the benchmark that adds 20 to 50 ns with a count of 100, and nearly doubles the time with half a million items held and counted.
 - `max_wait` keeps at most one small record for each item that was held at the latest tick, however often you tick.
 

@@ -86,6 +86,63 @@ test "a first time that's far too late makes the rest late, unless a start was d
   send(edit started, "a", 10)
 }
 
+test "a slow link shuts out a feed that was quiet, unless max_jump covers its delay" {
+  jump = each(60s, 91s)
+  var merger = merger_of(["a", "slow"], Options { watermark: :fixed_lag(0s), max_jump: jump })
+  for now in 0..300 {
+    send(edit merger, "slow", now - 90)
+    if now >= 100 {
+      expect (merger.push("a", at(now), "") is :too_far(_)) == (jump == 60s)
+    }
+
+    merger.tick(clock(now))
+  }
+}
+
+test "a declaration far ahead lets every earlier time through, but leaving instead doesn't" {
+  var merger = merger_of(["a", "b"], limited)
+  send(edit merger, "a", 10)
+  declares = each(true, false)
+  if declares { merger.declare("b", at(200_000)) }
+  merger.leave("b")
+  expect (merger.push("a", at(150_000), "") is :accepted) == declares
+}
+
+test "with a count below what they send within their lag, feeds take turns" {
+  var merger = merger_of(["a", "b"], Options { watermark: :fixed_lag(10s), pause_above: 5 })
+  for seconds in 0..20 {
+    for id in ["a", "b"] { send(edit merger, id, seconds) }
+  }
+
+  for seconds in 20..30 {
+    send(edit merger, "a", seconds)
+    expect merger.is_paused("a")
+    send(edit merger, "b", seconds)
+    expect not merger.is_paused("a")
+  }
+}
+
+test "a limit can overtake a paused feed's unread items" {
+  var merger = merger_of(["a", "b", "c"], Options { watermark: :fixed_lag(0s), pause_above: 1 })
+  merger.set_limits(Limits { max_wait: 10s })
+  for seconds in [1, 2] { send(edit merger, "a", seconds) }
+  send(edit merger, "c", 5)
+  expect merger.is_paused("a")
+  for seconds in [0, 10] { merger.tick(clock(seconds)) }
+  expect merger.push("a", at(3), "") is :late(_)
+}
+
+test "paused feeds that have died time out one after another, unless there's a max_wait" {
+  (limits, all_out) = each((Limits {}, 32), (Limits { max_wait: 10s }, 10))
+  var merger = merger_of(["a", "b", "c"], options)
+  merger.set_limits(limits)
+  for i, id in merger.feed_ids() { send(edit merger, id, i * 10) }
+  for now in 0..=all_out {
+    merger.tick(clock(now))
+    expect (merger.watermark > at(20)) == (now == all_out)
+  }
+}
+
 test "with a limit, a feed that's stuck no longer holds the merge up, and its items are late" {
   var merger = merger_of(["a", "b"], Options { watermark: :fixed_lag(2s) })
   merger.set_limits(each(Limits { max_wait: 10s }, Limits { max_held: 10 }))
