@@ -414,20 +414,18 @@ pub inline fn Merger.push(edit self, id: Id, time: Moment, take value: T) -> Out
   prove every entry in @backlog.entries() { entry.item.time < @front.past_newest }
   proof pauses_nobody(@feeds, old @watermark, @watermark)
   prove if @pausing is :capped(_) { @watermark == unforced }
-  prove if not may_restore and @pausing is :usual { are_paused_heard(@feeds, @watermark) }
   spec heard = @feeds
   if may_restore {
     restore_pauses(edit @pausing, edit @straggler, edit @feeds, @tallies, @watermark)
   }
 
+  // That changed nothing but the silences of the feeds that are now paused.
   prove every other: Id {
     is_kept(@feeds.get(other), heard.get(other), @watermark, @pausing is :usual)
   }
 
   prove identical(@feeds.get(id), heard.get(id))
-
   prove unforced == max(old @watermark, allowed_by(@feeds, @front.past_newest))
-
   outcome
 }
 
@@ -506,7 +504,6 @@ pub fn Merger.tick(edit self, now: MonotonicTime) {
   if now < @latest_tick { return }
   @latest_tick = now
   @front.tick(now)
-  prove @front.still_since() == ((old @front).still_since() else now)
 
   was_usual = @pausing is :usual
   time_silences(edit @feeds, @tallies, now, @watermark, may_pause: was_usual)

@@ -335,6 +335,10 @@ pub fn can_be_confirmed(edit merger: Merger<Int, Int>, witness: Int, item: Item<
   claim if succeeds { result }
 
   merger.declare(witness, item.time)
+
+  // The front has reached the item, and a standstill can only add to its allowance.
+  prove merger.reached().time() >= item.time
+  prove if merger.reached().still_since() is some(start) { start <= merger.clock() }
   merger.push(item.feed, item.time, item.value) is not :too_far(_)
 }
 
@@ -486,16 +490,6 @@ pub fn stays_free(edit merger: Merger<Int, Int>, watched: Int, step: Step) -> Bo
   }
 
   if step is :set_limits(limits) { merger.set_limits(limits) } else { call(edit merger, step) }
-  prove merger.watermark >= (old merger).watermark
-  prove if merger.members().get(watched) is some(feed) {
-    feed.watermark == beginning_of_time
-      or (old merger).members().get(watched) is some(was)
-        and feed.options == was.options
-        and feed.watermark == was.watermark
-        and feed.accepted == was.accepted
-        and (was.is_active() or not feed.is_active())
-  }
-
   prove if (old merger).members().get(watched) is some(was) {
     count_held(was.accepted, merger.watermark) <= count_held(was.accepted, (old merger).watermark)
   }
