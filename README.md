@@ -192,7 +192,7 @@ Of each call:
 - **Waits.** If there's a `max_wait`, a tick starts the wait of each item that has none. Removing `max_wait` forgets the waits, and nothing else restarts one.
 - **A feed's watermark** never goes backward while the feed is in the merge. A push raises it to the feed's newest item less its lag, and a declaration to the time declared. Nothing else moves it.
 - **A learned lag** stays between `at_least` and `at_most`. An item's *disorder* is how far it's behind its feed's newest. Within those bounds, the lag covers each disorder for `window` more items, and is no longer than the worst in the last two windows' worth of items.
-- **Joining and leaving.** `join` adds a feed with the options that it was given, which never change, and `leave` removes it. A call for one feed leaves the others' watermarks, lags, options and silences alone, with the same exception.
+- **Joining and leaving.** `join` adds a feed with the options that it was given, which never change, and `leave` removes it. A call for one feed leaves the others' watermarks, lags, options and silences alone, except that a pause ends a silence.
 - **Pausing.** No feed is paused while every active one is past the combined watermark, or during a spell of overtaking. Otherwise, a feed is paused exactly when it's active and past the combined watermark, and either is past by more than its `max_lead` or has more than its `pause_above` of items held. Only its own push or declaration, or the end of one of those two exceptions, can start a pause.
 - **A spell of overtaking** starts exactly when `max_wait` releases an item, and ends with the first call that leaves no active feed behind the combined watermark, or removes `max_wait`.
 - **The holdup** is the active feed with the lowest watermark, and is never paused.

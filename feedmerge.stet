@@ -144,7 +144,7 @@ pub type Merger<Id: Key + Ordered + Copy + Owned, T: Owned> {
   }
 
   // Nor does it lag. Either an active feed is holding it, or everything has been released and
-  // there's no feed, or an idle one.
+  // any active feed is being kept waiting by an idle one.
   claim is_awaited(@feeds, @watermark)
     or @front.past_newest <= @watermark and if has_active(@feeds) { has_idle(@feeds) }
 
