@@ -74,3 +74,19 @@ test "while a feed is idle, declarations alone don't move the combined watermark
   merger.declare("a", at(50))
   expect merger.watermark == at(50)
 }
+
+test "the combined watermark stays at the newest item until the last idle feed wakes or leaves" {
+  var merger = merger_of(["a", "b"], Options { idle_after: 30s })
+  merger.join("c")
+  send(edit merger, "c", 10)
+  merger.declare("c", at(500))
+  for seconds in [0, 30] { merger.tick(clock(seconds)) }
+  for id in ["a", "b"] { expect merger.status(id)?.state == :idle }
+  expect merger.watermark == at(10) + 1us
+
+  merger.declare("a", at(400))
+  expect merger.status("a")?.state == :running and merger.holdup() == "a"
+  expect merger.watermark == at(10) + 1us
+  merger.leave("b")
+  expect merger.watermark == at(400)
+}

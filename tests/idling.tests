@@ -94,3 +94,23 @@ test "a second tick at the same time still counts" {
   for seconds in [100, 110] { merger.tick(clock(seconds)) }
   expect merger.holdup() is none
 }
+
+test "it takes two ticks to set a feed aside, even with a timeout of 0s" {
+  var merger = merger_of(["a"], Options { ..options, idle_after: 0s })
+  send(edit merger, "a", 10)
+  merger.tick(clock(5))
+  expect merger.status("a")?.state == :running and drain(edit merger) == ""
+  merger.tick(clock(5))
+  expect merger.status("a")?.state == :idle and drain(edit merger) == "a10"
+  expect merger.watermark == at(10) + 1us
+}
+
+test "a call that's refused isn't a sign of life" {
+  var merger = merger_of(["a"], Options { idle_after: 10s })
+  merger.tick(clock(0))
+  last = at(0) + Duration.from_seconds(Int.max_value())
+  expect merger.push("a", last, "") fails :time_out_of_range
+  expect merger.join("a") fails :already_joined
+  merger.tick(clock(10))
+  expect merger.status("a")?.state == :idle
+}

@@ -149,3 +149,30 @@ test "whatever the options, a stuck feed only delays an obedient reader by max_w
     if now > 2 * wait { expect merger.watermark == at(now - wait) + 1us }
   }
 }
+
+test "a spell ends when the overtaken feed is set aside, and its waking doesn't start another" {
+  var merger = overtaken(b: Options { idle_after: 15s })
+  merger.tick(clock(15))
+  expect merger.status("b")?.state == :idle and merger.watermark == at(13) and merger.forced() == 2
+  merger.declare("b", at(0))
+  expect merger.holdup() == "b" and merger.status("a")?.state == :running
+  send(edit merger, "a", 14)
+  expect merger.status("a")?.state == :paused
+}
+
+test "a spell that starts as both limits are set lasts until the feed has caught up with both" {
+  var merger = stuck(Options { ..counted, pause_above: 0 })
+  send(edit merger, "a", 1)
+  merger.tick(clock(0))
+  for seconds in [2, 3, 4] { send(edit merger, "a", seconds) }
+  merger.tick(clock(5))
+  expect merger.status("a")?.state == :paused
+
+  merger.set_limits(Limits { max_wait: 5s, max_held: 1 })
+  expect merger.watermark == at(3) + 1us and merger.forced() == 3
+  expect merger.status("a")?.state == :running
+  merger.declare("b", at(3))
+  expect merger.status("a")?.state == :running
+  merger.declare("b", at(3) + 1us)
+  expect merger.status("a")?.state == :paused
+}

@@ -1,4 +1,4 @@
-import feedmerge { Learning, Options }
+import feedmerge { Learning, Options, beginning_of_time }
 import ./helpers { at, drain, merger_of, send }
 
 test "a fixed lag trails the newest item" {
@@ -53,4 +53,21 @@ test "by default, a disorder is remembered for two windows of 1,000 items at mos
   expect merger.status("a")?.lag == 4s
   send(edit merger, "a", 10)
   expect merger.status("a")?.lag == 0s
+}
+
+test "a feed that joins again learns its lag afresh, and keeps its place in the feed order" {
+  learned = Options { watermark: :learned(Learning { at_most: 60s }) }
+  var merger = merger_of(["a"], learned)
+  merger.join("b")
+  expect merger.push("a", at(10), "9") is :accepted
+  expect merger.push("a", at(6), "8") is :accepted
+  expect merger.status("a")?.lag == 4s
+
+  merger.leave("a")
+  merger.join("a", learned)
+  expect merger.status("a")?.lag == 0s and merger.status("a")?.watermark == beginning_of_time
+  expect merger.push("b", at(10), "1") is :accepted
+  expect merger.push("a", at(10), "2") is :accepted
+  for id in ["a", "b"] { merger.declare(id, at(11)) }
+  expect drain(edit merger) == "8 9 2 1"
 }
