@@ -11,14 +11,15 @@
 pub module
 
 import ./parts/backlog
-import ./parts/feed as feeds { Feed, count_held }
+import ./parts/basics { count_held }
+import ./parts/feed as feeds { Feed }
 import ./parts/front { Front }
 import ./parts/lag
 import ./parts/limiter { Limiter }
 import ./parts/tally { Tally }
 
 // The earliest Moment, which is where every watermark starts.
-pub const beginning_of_time: Moment = feeds.beginning_of_time
+pub const beginning_of_time: Moment = basics.beginning_of_time
 
 // The latest Moment. No watermark can pass it, so an item with this time could never be released.
 const end_of_time = Moment.epoch() + (1 << 59) * 1us
@@ -29,12 +30,12 @@ claim every time: Moment { beginning_of_time <= time <= end_of_time }
 pub type Options = feeds.Options
 pub type Policy = feeds.Policy
 pub type Learning = lag.Learning
-pub type Span = lag.Span
+pub type Span = basics.Span
 pub type Window = lag.Window
 
 // Limits on the whole merge.
 pub type Limits = limiter.Limits
-pub type Count = limiter.Count
+pub type Count = basics.Count
 
 // A feed's `state`, `watermark` and `lag`.
 pub type Status = feeds.Status

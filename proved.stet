@@ -2,7 +2,7 @@
 // can't import it.
 
 import ./feedmerge { Item, Limits, Merger, Options, Status, beginning_of_time }
-import ./parts/feed as feeds { count_held }
+import ./parts/basics { count_held }
 
 pub type Step =
   | join(Int, Options)

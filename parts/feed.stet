@@ -1,10 +1,7 @@
 // What's known about one feed.
 
-import ./lag { Learner, Learning, Span }
-import ./limiter { Count }
-
-// The earliest Moment. Nothing can come before it, so as a watermark it promises nothing.
-pub const beginning_of_time = Moment.epoch() - (1 << 59) * 1us
+import ./basics { Count, Span, beginning_of_time }
+import ./lag { Learner, Learning }
 
 // Where a feed's watermark comes from. A `declared` one only moves when you declare it. The others
 // also trail the feed's newest item, by a lag that you give or one that's learned.
@@ -141,9 +138,4 @@ pub spec fn Feed.is_ticked(self, was: Feed, now: MonotonicTime, was_paused: Bool
 // Whether nothing has changed, except that a feed that's now paused has no silence.
 pub spec fn Feed.is_kept(self, was: Feed, is_paused: Bool) -> Bool {
   identical(self, Feed { ..was, activity: if is_paused { :heard } else { was.activity } })
-}
-
-// How many of the items with these times haven't been released.
-pub spec fn count_held(times: [Moment], combined: Moment) -> Int {
-  times.count(time => time >= combined)
 }

@@ -1,8 +1,7 @@
 // The front is the latest time that any feed has had accepted or has declared. An item is too far
 // ahead if it's too far past that.
 
-import ./feed { beginning_of_time }
-import ./lag { Span }
+import ./basics { Span, beginning_of_time }
 
 // Whether the front has moved is worked out when it's asked, so that a push needn't record it.
 pub type Front {

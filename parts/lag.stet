@@ -1,6 +1,7 @@
 // Learns how far a feed's watermark should trail its newest item.
 
-pub type Span = Duration where it >= 0s
+import ./basics { Span }
+
 pub type Window = Int where it >= 1
 
 // An item's disorder is how far it's behind the newest item that its feed sent before it. The lag

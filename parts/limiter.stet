@@ -2,9 +2,7 @@
 // feed, and they act after the other rules have.
 
 import ./backlog { Backlog, Entry }
-import ./lag { Span }
-
-pub type Count = Int where it >= 0
+import ./basics { Count, Span }
 
 // An item is held from when it's accepted until it's released, whether or not it's then taken.
 pub data Limits {

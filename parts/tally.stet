@@ -1,7 +1,6 @@
 // Tells whether more than `pause_above` of one feed's items are held.
 
-import ./feed { beginning_of_time, count_held }
-import ./limiter { Count }
+import ./basics { Count, beginning_of_time, count_held }
 
 // Items are released in time order, so too many are held exactly when the newest `limit + 1` all
 // are. A Tally keeps just their times, and needn't be told when an item is released.
