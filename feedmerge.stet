@@ -268,8 +268,8 @@ pub fn Merger.join(edit self, id: Id, options: Options = Options {}) fails Refus
 
   if @feeds.has(id) { fail :already_joined }
   @feeds[id] = Feed.new(options)
-  if options.max_jump is some(limit) { @max_jumps[id] = limit }
-  if options.pause_above is some(limit) { @tallies[id] = Tally.new(limit) }
+  if options.max_jump is some(jump) { @max_jumps[id] = jump }
+  if options.pause_above is some(count) { @tallies[id] = Tally.new(count) }
   if @pausing is :capped(_) {
     @pausing = :usual
     restore_pauses(edit @pausing, edit @straggler, edit @feeds, @tallies, @watermark)
@@ -371,7 +371,7 @@ pub inline fn Merger.push(edit self, id: Id, time: Moment, take value: T) -> Out
   if time == end_of_time { fail :time_out_of_range }
 
   item = Item<Id, T> { feed: id, time, value }
-  if @max_jumps.get(id) is some(limit) and not @front.allows(time, limit, @latest_tick) {
+  if @max_jumps.get(id) is some(jump) and not @front.allows(time, jump, @latest_tick) {
     return :too_far(item)
   }
 
@@ -399,7 +399,7 @@ pub inline fn Merger.push(edit self, id: Id, time: Moment, take value: T) -> Out
   // A feed that was ahead held nothing back, and one that isn't ahead now is holding the combined
   // watermark where it is. Either way, the others needn't be looked at. Nor need they while it's
   // only following the newest item, which they've all passed.
-  if was_ahead and @pausing is :capped(reached) and @front.past_newest < reached {
+  if was_ahead and @pausing is :capped(floor) and @front.past_newest < floor {
     @watermark = max(@watermark, @front.past_newest)
   } else if @pausing is :capped(_) or not was_ahead and feed.is_ahead_of(@watermark) {
     advance(edit @watermark, edit @straggler, edit @pausing, @feeds, @front.past_newest)
@@ -489,7 +489,8 @@ pub fn Merger.tick(edit self, now: MonotonicTime) {
         } else {
           feed.activity == :silent_since(now)
         }
-        :silent_since(start) => if was.options.idle_after is some(limit) and now - start >= limit {
+        :silent_since(start) => if was.options.idle_after is some(timeout)
+            and now - start >= timeout {
           feed.activity is :idle
         } else if @should_pause(was) {
           feed.activity is :heard
@@ -617,7 +618,7 @@ pub fn Merger.is_paused(self, id: Id) -> Bool {
 
   @pausing is :usual
     and @feeds.get(id) is some(feed)
-    and feed.is_paused(@watermark, has_too_many(@tallies, id, @watermark))
+    and feed.has_reason_to_pause(@watermark, has_too_many(@tallies, id, @watermark))
 }
 
 // Names the feed that's holding things up, which is the active one with the lowest watermark, or
@@ -654,7 +655,7 @@ fn time_silences<Id: Key>(
   claim every id, _ in all { (old all).has(id) }
   claim every id, was in old all {
     all.get(id) is some(feed)
-      and feed.is_ticked(was, now, may_pause and is_over_limit(was, combined))
+      and feed.is_ticked(was, now, may_pause and calls_for_pause(was, combined))
   }
 
   // A paused feed is silent because it was asked to be, so that time isn't held against it.
@@ -662,11 +663,13 @@ fn time_silences<Id: Key>(
     for _, edit feed in all { feed.tick(now) }
   } else if tallies.is_empty() {
     for _, edit feed in all {
-      if not feed.is_paused(combined, has_too_many: false) { feed.tick(now) }
+      if not feed.has_reason_to_pause(combined, has_too_many: false) { feed.tick(now) }
     }
   } else {
     for id, edit feed in all {
-      if not feed.is_paused(combined, has_too_many(tallies, id, combined)) { feed.tick(now) }
+      if not feed.has_reason_to_pause(combined, has_too_many(tallies, id, combined)) {
+        feed.tick(now)
+      }
     }
   }
 }
@@ -706,12 +709,15 @@ fn restore_pauses<Id: Key + Copy + Owned>(
   for id, edit feed in all {
     spec was = feed
     prove has_too_many(tallies, id, combined) == is_past_its_count(feed, combined)
-    if feed.is_paused(combined, has_too_many(tallies, id, combined)) { feed.forget_silence() }
-    prove feed.is_kept(was, is_over_limit(was, combined))
+    if feed.has_reason_to_pause(combined, has_too_many(tallies, id, combined)) {
+      feed.forget_silence()
+    }
+
+    prove feed.is_kept(was, calls_for_pause(was, combined))
   }
 
   prove every id, was in old all {
-    all.get(id) is some(feed) and feed.is_kept(was, is_over_limit(was, combined))
+    all.get(id) is some(feed) and feed.is_kept(was, calls_for_pause(was, combined))
   }
 }
 
@@ -827,7 +833,7 @@ internal spec fn Merger.members(self) -> Map<Id, Feed> { @feeds }
 
 internal spec fn Merger.clock(self) -> MonotonicTime { @latest_tick }
 
-internal spec fn Merger.reached(self) -> Front { @front }
+internal spec fn Merger.current_front(self) -> Front { @front }
 
 internal spec fn Merger.limits(self) -> Limits { @limiter.limits }
 
@@ -848,7 +854,7 @@ spec fn allowed_by<Id: Key>(all: Map<Id, Feed>, past_newest: Moment) -> Moment {
   if has_idle(all) { min(lowest, past_newest) } else { lowest }
 }
 
-// The rule for jumps, in terms of the limit that the caller gave. Its sum is exact, not clamped.
+// The rule for jumps, in terms of the option that the caller gave. Its sum is exact, not clamped.
 spec fn is_too_far(time: Moment, feed: Feed, front: Front, clock: MonotonicTime) -> Bool {
   standstill = clock - (front.still_since() else clock)
   front.time() != beginning_of_time
@@ -887,9 +893,9 @@ spec fn is_cap_of<Id: Key>(
   combined: Moment,
   past_newest: Moment,
 ) -> Bool {
-  if pausing is :capped(reached) {
-    past_newest <= combined < reached
-      and (every _, feed in all { not feed.is_active() or feed.watermark >= reached })
+  if pausing is :capped(floor) {
+    past_newest <= combined < floor
+      and (every _, feed in all { not feed.is_active() or feed.watermark >= floor })
       and has_idle(all)
   } else {
     is_awaited(all, combined) or not has_active(all)
@@ -904,11 +910,11 @@ internal spec fn Merger.may_pause(self) -> Bool {
 }
 
 internal spec fn Merger.should_pause(self, feed: Feed) -> Bool {
-  @may_pause() and is_over_limit(feed, @watermark)
+  @may_pause() and calls_for_pause(feed, @watermark)
 }
 
 // The usual rule for pausing, in terms of the options that the caller gave.
-spec fn is_over_limit(feed: Feed, combined: Moment) -> Bool {
+spec fn calls_for_pause(feed: Feed, combined: Moment) -> Bool {
   feed.activity is not :idle
     and (is_past_its_lead(feed, combined)
       or feed.watermark > combined and is_past_its_count(feed, combined))
@@ -917,7 +923,7 @@ spec fn is_over_limit(feed: Feed, combined: Moment) -> Bool {
 // Whether no silence is being timed for any feed that the usual rule pauses.
 spec fn are_paused_heard<Id: Key>(all: Map<Id, Feed>, combined: Moment) -> Bool {
   every _, feed in all {
-    if is_over_limit(feed, combined) { feed.activity is :heard }
+    if calls_for_pause(feed, combined) { feed.activity is :heard }
   }
 }
 
@@ -928,21 +934,21 @@ spec fn is_past_its_lead(feed: Feed, combined: Moment) -> Bool {
 }
 
 spec fn is_past_its_count(feed: Feed, combined: Moment) -> Bool {
-  feed.options.pause_above is some(limit) and count_held(feed.accepted, combined) > limit
+  feed.options.pause_above is some(count) and count_held(feed.accepted, combined) > count
 }
 
 // Moving the combined watermark forward can only resume feeds.
 proof fn pauses_nobody<Id: Key>(all: Map<Id, Feed>, from: Moment, to: Moment) {
   require from <= to
   claim every _, feed in all {
-    if is_over_limit(feed, to) { is_over_limit(feed, from) }
+    if calls_for_pause(feed, to) { calls_for_pause(feed, from) }
   }
 }
 
 // Whether a feed has a Tally of its accepted items, or else has no `pause_above`.
 spec fn is_tally_of(found: Tally?, feed: Feed, combined: Moment) -> Bool {
   tally = found else return feed.options.pause_above is none
-  feed.options.pause_above == tally.limit
+  feed.options.pause_above == tally.pause_above
     and tally.times == feed.accepted
     and tally.last_combined <= combined
 }
@@ -950,7 +956,7 @@ spec fn is_tally_of(found: Tally?, feed: Feed, combined: Moment) -> Bool {
 // Whether a feed hasn't come or gone, and is just as it was, except that a pause ends its silence.
 spec fn is_kept(now: Feed?, before: Feed?, combined: Moment, may_pause: Bool) -> Bool {
   was = before else return now is none
-  now is some(feed) and feed.is_kept(was, may_pause and is_over_limit(was, combined))
+  now is some(feed) and feed.is_kept(was, may_pause and calls_for_pause(was, combined))
 }
 
 spec fn Merger.are_others_kept(self, id: Id, before: Map<Id, Feed>) -> Bool {

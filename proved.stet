@@ -229,7 +229,7 @@ pub spec fn is_fair(status: Status, history: History, clock: MonotonicTime) -> B
     and if status.state is :idle {
       has_timed_out(history, clock)
     } else {
-      not is_overdue(history, clock)
+      not should_be_idle(history, clock)
     }
 }
 
@@ -262,13 +262,13 @@ spec fn is_promised(watermark: Moment, history: History) -> Bool {
 }
 
 spec fn has_timed_out(history: History, clock: MonotonicTime) -> Bool {
-  history.options.idle_after is some(limit)
+  history.options.idle_after is some(timeout)
     and history.silent_from is some(start)
-    and clock - start >= limit
+    and clock - start >= timeout
 }
 
 // The tick that finds a silence doesn't have to end it, even with a timeout of 0s.
-spec fn is_overdue(history: History, clock: MonotonicTime) -> Bool {
+spec fn should_be_idle(history: History, clock: MonotonicTime) -> Bool {
   has_timed_out(history, clock) and history.silent_from != clock
 }
 
@@ -291,7 +291,8 @@ spec fn matches_history(state: Watch, watched: Int) -> Bool {
     and is_promised(feed.watermark, history)
     and match feed.activity {
       :heard => history.silent_from is none or state.merger.should_pause(feed)
-      :silent_since(start) => history.silent_from == start and not is_overdue(history, state.clock)
+      :silent_since(start) =>
+        history.silent_from == start and not should_be_idle(history, state.clock)
       :idle => has_timed_out(history, state.clock)
     }
 }
@@ -305,7 +306,7 @@ spec fn has_noted_pause(state: Watch, watched: Int) -> Bool {
 }
 
 spec fn matches_front(state: Watch) -> Bool {
-  front = state.merger.reached()
+  front = state.merger.current_front()
   front.time() == state.front and front.still_since() == state.still_from
 }
 
@@ -323,9 +324,11 @@ pub fn carries_on(
   claim if succeeds { result }
 
   if merger.push(before.feed, before.time, before.value) is :too_far(_) { return true }
-  prove merger.reached().time() >= before.time and merger.clock() <= dusk
+  prove merger.current_front().time() >= before.time and merger.clock() <= dusk
   merger.tick(dusk)
-  prove merger.clock() == dusk and merger.reached().still_since() is some(start) and start <= dusk
+  prove merger.clock() == dusk
+    and merger.current_front().still_since() is some(start)
+    and start <= dusk
   merger.tick(dawn)
   merger.push(after.feed, after.time, after.value) is not :too_far(_)
 }
@@ -337,8 +340,8 @@ pub fn can_be_confirmed(edit merger: Merger<Int, Int>, witness: Int, item: Item<
   merger.declare(witness, item.time)
 
   // The front has reached the item, and a standstill can only add to its allowance.
-  prove merger.reached().time() >= item.time
-  prove if merger.reached().still_since() is some(start) { start <= merger.clock() }
+  prove merger.current_front().time() >= item.time
+  prove if merger.current_front().still_since() is some(start) { start <= merger.clock() }
   merger.push(item.feed, item.time, item.value) is not :too_far(_)
 }
 
@@ -366,7 +369,7 @@ pub fn gets_out(
   last: MonotonicTime,
 ) -> Bool {
   proved require merger.clock() <= first <= last
-  proved require merger.limits().max_wait is some(limit) and last - first >= limit
+  proved require merger.limits().max_wait is some(max_wait) and last - first >= max_wait
   claim if succeeds { result }
 
   spec arrival = merger.accepted_count()
@@ -391,7 +394,7 @@ proof fn is_out_in_time(
   first: MonotonicTime,
 ) {
   require is_out_or_timed(merger, time, arrival, first)
-  require merger.limits().max_wait is some(limit) and merger.clock() - first >= limit
+  require merger.limits().max_wait is some(max_wait) and merger.clock() - first >= max_wait
   claim time < merger.watermark
 }
 
@@ -426,8 +429,8 @@ pub fn stays_within(limits: Limits, from: MonotonicTime, to: MonotonicTime, step
     if step is :tick(now) { from <= now <= to }
   }
 
-  proved require if limits.max_wait is some(limit) { to - from < limit }
-  proved require if limits.max_held is some(limit) { steps.size <= limit }
+  proved require if limits.max_wait is some(max_wait) { to - from < max_wait }
+  proved require if limits.max_held is some(max_held) { steps.size <= max_held }
   claim result == 0
 
   var merger = Merger<Int, Int>.new()

@@ -60,16 +60,16 @@ pub fn Backlog.add(edit self, take item: Item<Id, T>) {
   @arrivals += 1
 }
 
-// Moves the items before `limit` to the queue, and returns how many it moved.
-pub fn Backlog.queue_before(edit self, limit: Moment) -> Size {
-  proved require @is_queue_before(limit)
-  claim @is_queue_before(limit) and @unqueued_count() == @count_from(limit)
-  claim every entry in @unqueued() { entry.item.time >= limit }
+// Moves the items before `cutoff` to the queue, and returns how many it moved.
+pub fn Backlog.queue_before(edit self, cutoff: Moment) -> Size {
+  proved require @is_queue_before(cutoff)
+  claim @is_queue_before(cutoff) and @unqueued_count() == @count_from(cutoff)
+  claim every entry in @unqueued() { entry.item.time >= cutoff }
   claim result == (old self).unqueued_count() - @unqueued_count()
   claim is_permutation(@entries(), (old self).entries()) and @arrivals == old @arrivals
 
   before = @heap.size
-  while @heap.peek() is some(first) and first.item.time < limit {
+  while @heap.peek() is some(first) and first.item.time < cutoff {
     decreases @heap.size
     invariant is_heap(@heap.items(), comes_first) and @heap.size <= before
     invariant is_sorted_queue(@queue.items(), @heap.items())
@@ -79,21 +79,21 @@ pub fn Backlog.queue_before(edit self, limit: Moment) -> Size {
   }
 
   proof heap_root_is_minimum(@heap.items(), comes_first)
-  prove @queue.items().count(entry => entry.item.time >= limit) == 0
+  prove @queue.items().count(entry => entry.item.time >= cutoff) == 0
   before - @heap.size
 }
 
-// Removes and returns the first item, if its time is before `limit`.
-pub fn Backlog.take_before(edit self, limit: Moment) -> Item<Id, T>? {
+// Removes and returns the first item, if its time is before `cutoff`.
+pub fn Backlog.take_before(edit self, cutoff: Moment) -> Item<Id, T>? {
   spec before = (old self).entries()
 
-  claim (result is none) == every entry in before { entry.item.time >= limit }
+  claim (result is none) == every entry in before { entry.item.time >= cutoff }
   claim @arrivals == old @arrivals
-  claim if (old self).is_queue_before(limit) { @is_queue_before(limit) }
+  claim if (old self).is_queue_before(cutoff) { @is_queue_before(cutoff) }
   claim if result is some(item) {
     before.size > 0
       and identical(item, before[0].item)
-      and item.time < limit
+      and item.time < cutoff
       and is_permutation(@entries() + [before[0]], before)
       and every entry in before { are_in_order(before[0], entry) }
   } else {
@@ -101,13 +101,13 @@ pub fn Backlog.take_before(edit self, limit: Moment) -> Item<Id, T>? {
   }
 
   if @queue.first() is some(queued) {
-    if queued.item.time >= limit { return none }
+    if queued.item.time >= cutoff { return none }
     entry = @queue.pop_front() else never
     return take entry.item
   }
 
   first = try @heap.peek()
-  if first.item.time >= limit { return none }
+  if first.item.time >= cutoff { return none }
   entry = @heap.pop(comes_first) else never
   take entry.item
 }

@@ -1,6 +1,6 @@
 fn at(seconds: Int) -> Moment { Moment.from_seconds(seconds) }
 
-test "an item at the limit stays" {
+test "an item at the cutoff stays" {
   var backlog = Backlog<Text, Int>.new()
   backlog.add(Item { feed: "a", time: at(5), value: 1 })
   expect backlog.take_before(at(5)) is none and backlog.size() == 1
@@ -30,8 +30,8 @@ test "items come out as a stable sort by time and feed leaves them" (sent: List<
   }
 
   // It makes no difference how many of them have been queued.
-  limit = at(each(0..=4))
-  expect backlog.queue_before(limit) == items.count(item => item.time < limit)
+  cutoff = at(each(0..=4))
+  expect backlog.queue_before(cutoff) == items.count(item => item.time < cutoff)
   expect backlog.size() == items.size
 
   for item in items.sorted_by(each => (each.time, each.feed)) {

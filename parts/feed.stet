@@ -81,11 +81,11 @@ pub fn Feed.is_ahead_of(self, combined: Moment) -> Bool { @is_active() and @wate
 
 pub fn Feed.is_behind(self, combined: Moment) -> Bool { @is_active() and @watermark < combined }
 
-// A feed that isn't ahead is never paused, even with too many items held, since they can't be
-// released until it sends more.
-pub fn Feed.is_paused(self, combined: Moment, has_too_many: Bool) -> Bool {
+// The usual rule for pausing, which knows neither exception. A feed that isn't ahead is never
+// paused, even with too many items held, since they can't be released until it sends more.
+pub fn Feed.has_reason_to_pause(self, combined: Moment, has_too_many: Bool) -> Bool {
   if has_too_many { return @is_ahead_of(combined) }
-  @is_active() and @max_lead is some(limit) and @watermark - combined > limit
+  @is_active() and @max_lead is some(lead) and @watermark - combined > lead
 }
 
 pub fn Feed.status(self, is_paused: Bool) -> Status {
@@ -116,7 +116,7 @@ pub fn Feed.forget_silence(edit self) { @activity = :heard }
 pub fn Feed.tick(edit self, now: MonotonicTime) {
   match @activity {
     :heard => @activity = :silent_since(now)
-    :silent_since(start) => if @idle_after is some(limit) and now - start >= limit {
+    :silent_since(start) => if @idle_after is some(timeout) and now - start >= timeout {
       @activity = :idle
     }
     :idle => {}
@@ -128,7 +128,8 @@ pub spec fn Feed.is_ticked(self, was: Feed, now: MonotonicTime, was_paused: Bool
   activity: Activity = match was.activity {
     _ if was_paused => was.activity
     :heard => :silent_since(now)
-    :silent_since(start) if was.options.idle_after is some(limit) and now - start >= limit => :idle
+    :silent_since(start) if was.options.idle_after is some(timeout) and now - start >= timeout =>
+      :idle
     else => was.activity
   }
 

@@ -1,4 +1,4 @@
-test "the lag follows the worst disorder, within its limits" {
+test "the lag follows the worst disorder, within its bounds" {
   var learner = Learner.new(Learning { at_least: 2s, at_most: 9s })
   expect learner.lag() == 2s
   for (disorder, lag) in [(1s, 2s), (5s, 5s), (3s, 5s), (1h, 9s)] {

@@ -142,14 +142,14 @@ pub inline fn Limiter.enforce_max_held<Id: Ordered + Owned, T: Owned>(
 // The rest is only for claims.
 
 pub spec fn Limiter.is_too_many(self, held: Int) -> Bool {
-  @limits.max_held is some(limit) and held > limit
+  @limits.max_held is some(max_held) and held > max_held
 }
 
 // Whether an item's wait has reached `max_wait`.
 spec fn Limiter.is_overdue(self, arrival: Int, now: MonotonicTime) -> Bool {
-  @limits.max_wait is some(limit)
+  @limits.max_wait is some(max_wait)
     and 0 <= arrival < @starts.size
-    and now - @starts[arrival] >= limit
+    and now - @starts[arrival] >= max_wait
 }
 
 pub spec fn Limiter.is_none_overdue<Id: Ordered + Owned, T: Owned>(

@@ -2,10 +2,10 @@
 
 import ./basics { Count, beginning_of_time, count_held }
 
-// Items are released in time order, so too many are held exactly when the newest `limit + 1` all
-// are. A Tally keeps just their times, and needn't be told when an item is released.
+// Items are released in time order, so too many are held exactly when the newest `pause_above + 1`
+// all are. A Tally keeps just their times, and needn't be told when an item is released.
 pub type Tally {
-  pub readonly limit: Count,
+  pub readonly pause_above: Count,
   newest: Heap<Moment> = Heap(),
   // Every time that was added, and the combined watermark that came with the latest, for claims to
   // be stated in. These take no memory.
@@ -13,35 +13,38 @@ pub type Tally {
   pub readonly last_combined: ProofOnly<Moment> = proof_only(beginning_of_time),
 }
   claim is_heap(@newest.items(), is_earlier)
-  claim is_summary(@newest.items(), @times, @limit, @last_combined)
+  claim is_summary(@newest.items(), @times, @pause_above, @last_combined)
 
-pub fn Tally.new(limit: Count) -> Tally {
-  claim result.limit == limit and result.times.size == 0
+pub fn Tally.new(pause_above: Count) -> Tally {
+  claim result.pause_above == pause_above and result.times.size == 0
   claim result.last_combined == beginning_of_time
 
-  Tally { limit }
+  Tally { pause_above }
 }
 
 // Notes the time of an item that was accepted.
 pub fn Tally.add(edit self, time: Moment, combined: Moment) {
   proved require combined >= @last_combined
-  claim @limit == old @limit and @times == old @times + [time] and @last_combined == combined
+  claim @pause_above == old @pause_above
+    and @times == old @times + [time]
+    and @last_combined == combined
 
-  was_full = @newest.size > @limit
+  was_full = @newest.size > @pause_above
   @newest.push(time, is_earlier)
   spec pushed = @newest.items()
 
-  // A released time makes way too, or a limit that's never reached would keep them all.
+  // A released time makes way too, or a count that's never reached would keep them all.
   if was_full or has_released(@newest, combined) { @newest.pop(is_earlier) }
 
   // Only the earliest time is dropped, and wherever that one is held, all of the others are too.
   prove every later: Moment {
     if later >= combined {
-      count_held(@newest.items(), later) == min(count_held(@times + [time], later), @limit + 1)
+      count_held(@newest.items(), later)
+        == min(count_held(@times + [time], later), @pause_above + 1)
     }
   } by {
     prove if later >= combined {
-      count_held(old @newest.items(), later) == min(count_held(@times, later), @limit + 1)
+      count_held(old @newest.items(), later) == min(count_held(@times, later), @pause_above + 1)
     }
 
     prove if pushed[0] >= later { count_held(pushed, later) == pushed.size }
@@ -55,9 +58,9 @@ pub fn Tally.add(edit self, time: Moment, combined: Moment) {
 }
 
 pub fn Tally.is_over(self, combined: Moment) -> Bool {
-  claim if combined >= @last_combined { result == (count_held(@times, combined) > @limit) }
+  claim if combined >= @last_combined { result == (count_held(@times, combined) > @pause_above) }
 
-  @newest.size > @limit and not has_released(@newest, combined)
+  @newest.size > @pause_above and not has_released(@newest, combined)
 }
 
 fn has_released(times: Heap<Moment>, combined: Moment) -> Bool {
@@ -69,13 +72,13 @@ fn has_released(times: Heap<Moment>, combined: Moment) -> Bool {
 
 fn is_earlier(a: Moment, b: Moment) -> Bool { a < b }
 
-// Whether the times that were kept give the same count as all of them would, as far as `limit + 1`,
-// wherever the combined watermark goes from here.
-spec fn is_summary(kept: [Moment], all: [Moment], limit: Int, from: Moment) -> Bool {
+// Whether the times that were kept give the same count as all of them would, as far as
+// `pause_above + 1`, wherever the combined watermark goes from here.
+spec fn is_summary(kept: [Moment], all: [Moment], pause_above: Int, from: Moment) -> Bool {
   opaque
-  kept.size <= limit + 1 and every combined: Moment {
+  kept.size <= pause_above + 1 and every combined: Moment {
     if combined >= from {
-      count_held(kept, combined) == min(count_held(all, combined), limit + 1)
+      count_held(kept, combined) == min(count_held(all, combined), pause_above + 1)
     }
   }
 }

@@ -85,7 +85,7 @@ test "a declaration confirms a jump, and the front outlasts the feed that set it
   send(edit merger, "b", 5060)
 }
 
-test "the first time is believed, failures come first, and by default there's no limit" {
+test "the first time is believed, failures come first, and by default there's no max_jump" {
   var merger = merger_of(["a", "b"], options)
   merger.declare("b", beginning_of_time)
   send(edit merger, "a", 1_800_000_000)
@@ -96,7 +96,7 @@ test "the first time is believed, failures come first, and by default there's no
   send(edit merger, "c", 99_000_000_000)
 }
 
-test "a feed that joins again has its new limit, and is judged by what came before" {
+test "a feed that joins again has its new max_jump, and is judged by what came before" {
   var merger = merger_of(["a"])
   send(edit merger, "a", 10)
   for seconds in [0, 5] { merger.tick(clock(seconds)) }

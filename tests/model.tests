@@ -59,9 +59,9 @@ fn ModelFeed.lag(self) -> Int? {
 }
 
 fn ModelFeed.is_idle(self) -> Bool {
-  limit = @setup.idle_after else return false
+  timeout = @setup.idle_after else return false
   ticks = @silent_ticks
-  ticks.size >= 2 and ticks[ticks.size - 1] - ticks[0] >= limit
+  ticks.size >= 2 and ticks[ticks.size - 1] - ticks[0] >= timeout
 }
 
 fn ModelFeed.state(self, combined: Int, may_pause: Bool) -> State {
@@ -80,7 +80,7 @@ data Model<Id: Key + Ordered + Copy + Owned> {
   combined: Int = earliest,
   ticks: List<Int> = [],
   // Each time that was accepted or declared, and how many ticks came before it.
-  reached: List<(Int, Size)> = [],
+  believed: List<(Int, Size)> = [],
   bounds: Bounds = Bounds {},
   // When each item's wait started, by the item's value.
   wait_starts: Map<Int, Int> = Map(),
@@ -92,9 +92,9 @@ data Model<Id: Key + Ordered + Copy + Owned> {
 fn Model.is_too_far(self, id: Id, time: Int) -> Bool {
   sender = @feeds.first_where(feed => feed.id == id) else return false
   jump = sender.setup.max_jump else return false
-  front = @reached.map(((reached, _)) => reached).max() else earliest
+  front = @believed.map(((sent, _)) => sent).max() else earliest
   if front == earliest { return false }
-  (_, moved) = @reached.first_where(((reached, _)) => reached == front) else panic("it was reached")
+  (_, moved) = @believed.first_where(((sent, _)) => sent == front) else panic("it was sent")
   since = @ticks[moved..]
   standstill = if since.is_empty() { 0 } else { since[since.size - 1] - since[0] }
   time > front + jump + standstill
@@ -166,7 +166,7 @@ data Both<Id: Key + Ordered + Copy + Owned> {
   now: Int = 0,
   pushes: Int = 0,
   // Whether the feeds of a random run may have a `max_jump`.
-  limits_jumps: Bool = false,
+  checks_jumps: Bool = false,
   // Whether a random run sets limits on the whole merge, between its other steps.
   sets_limits: Bool = false,
   // Whether the feeds of a random run may have a `pause_above`.
@@ -219,7 +219,7 @@ fn Both.push(edit self, id: Id, time: Int) {
     expect @merger.push(id, item.time, item.value) == :accepted
     feed.accepted.push(time)
     @model.untaken.push(item)
-    @model.reached.push((time, @model.ticks.size))
+    @model.believed.push((time, @model.ticks.size))
   }
 }
 
@@ -232,7 +232,7 @@ fn Both.declare(edit self, id: Id, time: Int) {
   @merger.declare(id, moment(time))
   feed.silent_ticks.clear()
   feed.promises.push(time)
-  @model.reached.push((time, @model.ticks.size))
+  @model.believed.push((time, @model.ticks.size))
 }
 
 fn Both.tick(edit self, elapsed: Int) {
@@ -315,7 +315,7 @@ fn Both.random_setup(self, edit rng: random.Rng, spans: [Int]) -> Setup {
     kind: [Kind.declared, :fixed(lag), :learned(lag, extra, window)][rng.below(3)],
     idle_after: if rng.below(4) == 0 { none } else { timeout },
     max_lead: if rng.below(4) == 0 { none } else { lead },
-    max_jump: if not @limits_jumps or rng.below(4) == 0 { none } else { jump },
+    max_jump: if not @checks_jumps or rng.below(4) == 0 { none } else { jump },
     pause_above: if not @counts_items or rng.below(4) == 0 { none } else { rng.below(5) },
   }
 }
@@ -345,7 +345,7 @@ fn Both.run_random(edit self, edit rng: random.Rng, time: Int, elapsed: Int, spa
 // feed's do, for long enough that lags are forgotten, and feeds pause, fall idle and come back.
 // Small numbers make ties, and hits on a limit, common.
 fn long_run<Id: Key + Ordered + Copy + Owned>(ids: [Id], start: Int, seed: u64) {
-  var both = Both<Id> { ids: copy ids, merger: Merger.new(), limits_jumps: each(false, true) }
+  var both = Both<Id> { ids: copy ids, merger: Merger.new(), checks_jumps: each(false, true) }
   both.sets_limits = each(false, true)
   both.counts_items = each(false, true)
   var rng = random.new(seed)
@@ -377,7 +377,7 @@ test "long runs with compound ids give what the model does" (seed: u64) {
 // before. Spans are about as long as those jumps, so they're often hit exactly, or missed by one.
 test "runs across the whole range of times give what the model does" (seed: u64) {
   spans = [0, longest / 2, longest]
-  var both = Both<Int> { ids: [0, 1, 2], merger: Merger.new(), limits_jumps: each(false, true) }
+  var both = Both<Int> { ids: [0, 1, 2], merger: Merger.new(), checks_jumps: each(false, true) }
   both.sets_limits = each(false, true)
   both.counts_items = each(false, true)
   var rng = random.new(seed)

@@ -59,17 +59,17 @@ test "a feed that's heard from but never advances holds the merge up" {
   expect merger.holdup() == "a" and merger.is_paused("b") and drain(edit merger) == ""
 }
 
-const limited = Options { ..options, max_jump: 60s }
+const wary = Options { ..options, max_jump: 60s }
 
 test "a wrong time within the allowance is believed, and items are late until they reach it" {
-  var merger = merger_of(["a"], limited)
+  var merger = merger_of(["a"], wary)
   for seconds in [10, 70] { send(edit merger, "a", seconds) }
   expect merger.push("a", at(each(11, 67)), "") is :late(_)
   send(edit merger, "a", 68)
 }
 
 test "a first time that's far too early shuts the true ones out, until a declaration" {
-  var merger = merger_of(["a"], limited)
+  var merger = merger_of(["a"], wary)
   send(edit merger, "a", 0)
   expect merger.push("a", at(1_800_000_000), "") is :too_far(_)
   merger.declare("a", at(1_799_999_998))
@@ -77,7 +77,7 @@ test "a first time that's far too early shuts the true ones out, until a declara
 }
 
 test "a first time that's far too late makes the rest late, unless a start was declared" {
-  var trusting = merger_of(["a"], limited), started = merger_of(["a"], limited)
+  var trusting = merger_of(["a"], wary), started = merger_of(["a"], wary)
   send(edit trusting, "a", 99_000_000_000)
   expect trusting.push("a", at(10), "") is :late(_)
 
@@ -100,7 +100,7 @@ test "a slow link shuts out a feed that was quiet, unless max_jump covers its de
 }
 
 test "a declaration far ahead lets every earlier time through, but leaving instead doesn't" {
-  var merger = merger_of(["a", "b"], limited)
+  var merger = merger_of(["a", "b"], wary)
   send(edit merger, "a", 10)
   declares = each(true, false)
   if declares { merger.declare("b", at(200_000)) }
