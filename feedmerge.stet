@@ -11,12 +11,19 @@
 pub module
 
 import ./parts/backlog
-import ./parts/basics { count_held }
+import ./parts/basics
 import ./parts/feed as feeds { Feed }
 import ./parts/front { Front }
 import ./parts/lag
 import ./parts/limiter { Limiter }
+import ./parts/rules {
+  allowed_by, are_paused_heard, calls_for_pause, has_active, has_idle, is_awaited, is_kept,
+  is_past_its_count, is_raised_to, is_tally_of, is_too_far, is_trailed, pauses_nobody,
+}
+import ./parts/survey { survey }
 import ./parts/tally { Tally }
+
+part terms
 
 // The earliest Moment, which is where every watermark starts.
 pub const beginning_of_time: Moment = basics.beginning_of_time
@@ -790,177 +797,4 @@ fn active_feed_at<Id: Key + Copy + Owned>(all: Map<Id, Feed>, watermark: Moment)
   }
 
   none
-}
-
-// The lowest of the active feeds' watermarks, and whether any feed is idle.
-data Survey { lowest: Moment?, has_idle: Bool }
-
-fn survey<Id: Key>(all: Map<Id, Feed>) -> Survey {
-  claim every _, feed in all {
-    if feed.is_active() { result.lowest is some(time) and time <= feed.watermark }
-  }
-
-  claim if result.lowest is some(time) {
-    any _, feed in all { feed.is_active() and feed.watermark == time }
-  }
-
-  claim result.has_idle == has_idle(all)
-
-  var lowest: Moment? = none, found_idle = false
-  for _, feed in all {
-    if feed.is_active() {
-      lowest = min(lowest else feed.watermark, feed.watermark)
-    } else {
-      found_idle = true
-    }
-  }
-
-  Survey { lowest, has_idle: found_idle }
-}
-
-// The rest is only for claims.
-
-// An item, and how many were accepted before it.
-pub type Entry<Id: Ordered + Owned, T: Owned> = backlog.Entry<Id, T>
-
-// The items that have been accepted and not yet taken.
-pub spec fn Merger.waiting(self) -> [Entry<Id, T>] { @backlog.entries() }
-
-pub spec fn Merger.accepted_count(self) -> Int { @backlog.arrivals }
-
-// What's known about each feed that has joined and not left.
-internal spec fn Merger.members(self) -> Map<Id, Feed> { @feeds }
-
-internal spec fn Merger.clock(self) -> MonotonicTime { @latest_tick }
-
-internal spec fn Merger.current_front(self) -> Front { @front }
-
-internal spec fn Merger.limits(self) -> Limits { @limiter.limits }
-
-// When each item's wait started, in the order they were accepted.
-internal spec fn Merger.wait_starts(self) -> [MonotonicTime] { @limiter.starts }
-
-// How many waiting items have this time or a later one.
-spec fn Merger.count_from(self, time: Moment) -> Int { @backlog.count_from(time) }
-
-// Where a combined watermark would go if there were no limits.
-spec fn Merger.unforced(self, before: Moment) -> Moment {
-  max(before, allowed_by(@feeds, @front.past_newest))
-}
-
-// How far the feeds let the combined watermark go.
-spec fn allowed_by<Id: Key>(all: Map<Id, Feed>, past_newest: Moment) -> Moment {
-  lowest = survey(all).lowest else return past_newest
-  if has_idle(all) { min(lowest, past_newest) } else { lowest }
-}
-
-// The rule for jumps, in terms of the option that the caller gave. Its sum is exact, not clamped.
-spec fn is_too_far(time: Moment, feed: Feed, front: Front, clock: MonotonicTime) -> Bool {
-  standstill = clock - (front.still_since() else clock)
-  front.time() != beginning_of_time
-    and feed.options.max_jump is some(jump)
-    and time.micros() > front.time().micros() + jump.micros() + standstill.micros()
-}
-
-// Whether the front has taken in a time. Only one that moves it ends its standstill.
-spec fn is_raised_to(time: Moment, now: Front, before: Front) -> Bool {
-  now.time() == max(before.time(), time)
-    and now.still_since() == if time > before.time() { none } else { before.still_since() }
-}
-
-spec fn has_active<Id: Key>(all: Map<Id, Feed>) -> Bool {
-  any _, feed in all { feed.is_active() }
-}
-
-spec fn has_idle<Id: Key>(all: Map<Id, Feed>) -> Bool {
-  any _, feed in all { not feed.is_active() }
-}
-
-// Whether an active feed has yet to get past the combined watermark.
-spec fn is_awaited<Id: Key>(all: Map<Id, Feed>, combined: Moment) -> Bool {
-  any _, feed in all { feed.is_active() and feed.watermark <= combined }
-}
-
-// Whether an active feed is behind the combined watermark. One that's level with it isn't.
-spec fn is_trailed<Id: Key>(all: Map<Id, Feed>, combined: Moment) -> Bool {
-  any _, feed in all { feed.is_active() and feed.watermark < combined }
-}
-
-// Whether `:capped` is used exactly when its comment says, with every item released.
-spec fn is_cap_of<Id: Key>(
-  pausing: Pausing,
-  all: Map<Id, Feed>,
-  combined: Moment,
-  past_newest: Moment,
-) -> Bool {
-  if pausing is :capped(floor) {
-    past_newest <= combined < floor
-      and (every _, feed in all { not feed.is_active() or feed.watermark >= floor })
-      and has_idle(all)
-  } else {
-    is_awaited(all, combined) or not has_active(all)
-  }
-}
-
-internal spec fn Merger.is_overtaking(self) -> Bool { @pausing is :overtaking }
-
-// Whether neither exception to pausing applies.
-internal spec fn Merger.may_pause(self) -> Bool {
-  is_awaited(@feeds, @watermark) and not @is_overtaking()
-}
-
-internal spec fn Merger.should_pause(self, feed: Feed) -> Bool {
-  @may_pause() and calls_for_pause(feed, @watermark)
-}
-
-// The usual rule for pausing, in terms of the options that the caller gave.
-spec fn calls_for_pause(feed: Feed, combined: Moment) -> Bool {
-  feed.activity is not :idle
-    and (is_past_its_lead(feed, combined)
-      or feed.watermark > combined and is_past_its_count(feed, combined))
-}
-
-// Whether no silence is being timed for any feed that the usual rule pauses.
-spec fn are_paused_heard<Id: Key>(all: Map<Id, Feed>, combined: Moment) -> Bool {
-  every _, feed in all {
-    if calls_for_pause(feed, combined) { feed.activity is :heard }
-  }
-}
-
-// Its sum is exact, not clamped.
-spec fn is_past_its_lead(feed: Feed, combined: Moment) -> Bool {
-  feed.options.max_lead is some(lead)
-    and feed.watermark.micros() > combined.micros() + lead.micros()
-}
-
-spec fn is_past_its_count(feed: Feed, combined: Moment) -> Bool {
-  feed.options.pause_above is some(count) and count_held(feed.accepted, combined) > count
-}
-
-// Moving the combined watermark forward can only resume feeds.
-proof fn pauses_nobody<Id: Key>(all: Map<Id, Feed>, from: Moment, to: Moment) {
-  require from <= to
-  claim every _, feed in all {
-    if calls_for_pause(feed, to) { calls_for_pause(feed, from) }
-  }
-}
-
-// Whether a feed has a Tally of its accepted items, or else has no `pause_above`.
-spec fn is_tally_of(found: Tally?, feed: Feed, combined: Moment) -> Bool {
-  tally = found else return feed.options.pause_above is none
-  feed.options.pause_above == tally.pause_above
-    and tally.times == feed.accepted
-    and tally.last_combined <= combined
-}
-
-// Whether a feed hasn't come or gone, and is just as it was, except that a pause ends its silence.
-spec fn is_kept(now: Feed?, before: Feed?, combined: Moment, may_pause: Bool) -> Bool {
-  was = before else return now is none
-  now is some(feed) and feed.is_kept(was, may_pause and calls_for_pause(was, combined))
-}
-
-spec fn Merger.are_others_kept(self, id: Id, before: Map<Id, Feed>) -> Bool {
-  every other: Id {
-    other == id or is_kept(@feeds.get(other), before.get(other), @watermark, @may_pause())
-  }
 }
