@@ -16,12 +16,13 @@ import ./parts/feed as feeds { Feed }
 import ./parts/front { Front }
 import ./parts/lag
 import ./parts/limiter { Limiter }
+import ./parts/pacer { Pacer, change_by_sender, is_floor_of }
 import ./parts/rules {
   allowed_by, are_paused_heard, calls_for_pause, has_active, has_idle, is_awaited, is_kept,
-  is_past_its_count, is_raised_to, is_tally_of, is_too_far, is_trailed, pauses_nobody,
+  is_raised_to, is_tally_of, is_too_far, is_trailed, pauses_nobody,
 }
 import ./parts/survey { survey }
-import ./parts/tally { Tally }
+import ./parts/tally { Tally, has_too_many }
 
 part terms
 
@@ -70,15 +71,6 @@ Refusal is Shown {
   }
 }
 
-// Whether feeds are paused by the usual rules, or else why none is.
-type Pausing =
-  | usual
-  // Every active feed is past the combined watermark, which an idle one keeps from following them.
-  // They've all reached this time.
-  | capped(Moment)
-  // `max_wait` has released an item, and some active feed has been behind ever since.
-  | overtaking
-
 // Merges values of type T, from feeds that are named by an Id such as a Text or an Int. Items with
 // the same time come out in the order of their feeds' ids, and then in the order they were pushed.
 pub type Merger<Id: Key + Ordered + Copy + Owned, T: Owned> {
@@ -92,9 +84,7 @@ pub type Merger<Id: Key + Ordered + Copy + Owned, T: Owned> {
   // The combined watermark. Everything before it has been released, so once `next` returns none,
   // no earlier item will ever come out.
   pub readonly watermark: Moment,
-  // The feed that was last found furthest behind the combined watermark, to save looking again.
-  straggler: Id?,
-  pausing: Pausing,
+  pacer: Pacer<Id>,
   front: Front,
   // The latest reading of the clock that `tick` has been given.
   latest_tick: MonotonicTime,
@@ -156,7 +146,8 @@ pub type Merger<Id: Key + Ordered + Copy + Owned, T: Owned> {
   claim is_awaited(@feeds, @watermark)
     or @front.past_newest <= @watermark and if has_active(@feeds) { has_idle(@feeds) }
 
-  claim is_cap_of(@pausing, @feeds, @watermark, @front.past_newest)
+  claim is_floor_of(@pacer.floor, @feeds, @watermark)
+  claim (@pacer.pausing is :capped) == (@pacer.floor > @watermark)
 
   // A spell of overtaking starts when `max_wait` releases an item, and lasts for just as long as an
   // active feed is behind and there's a `max_wait`.
@@ -249,8 +240,7 @@ pub fn Merger.new() -> Merger<Id, T> {
     tallies: Map(),
     backlog: backlog.Backlog.new(),
     watermark: beginning_of_time,
-    straggler: none,
-    pausing: :usual,
+    pacer: Pacer.new(),
     front: Front.new(),
     latest_tick: MonotonicTime.distant_past(),
     limiter: Limiter.new(),
@@ -277,10 +267,8 @@ pub fn Merger.join(edit self, id: Id, options: Options = Options {}) fails Refus
   @feeds[id] = Feed.new(options)
   if options.max_jump is some(jump) { @max_jumps[id] = jump }
   if options.pause_above is some(count) { @tallies[id] = Tally.new(count) }
-  if @pausing is :capped(_) {
-    @pausing = :usual
-    restore_pauses(edit @pausing, edit @straggler, edit @feeds, @tallies, @watermark)
-  }
+  @pacer.advance(edit @watermark, @feeds, @front.past_newest, :joined)
+  @pacer.settle_pauses(edit @feeds, @tallies, @watermark, :joined)
 }
 
 // Removes a feed that has ended. Its items still come out in their turn, and its id may join again.
@@ -291,17 +279,16 @@ pub fn Merger.leave(edit self, id: Id) fails Refusal {
   if @feeds.swap_remove(id) is none { fail :unknown_feed }
   _ = @max_jumps.swap_remove(id)
   _ = @tallies.swap_remove(id)
-  was_usual = @pausing is :usual
-  advance(edit @watermark, edit @straggler, edit @pausing, @feeds, @front.past_newest)
-  if not was_usual {
-    restore_pauses(edit @pausing, edit @straggler, edit @feeds, @tallies, @watermark)
-  }
+  @pacer.advance(edit @watermark, @feeds, @front.past_newest, :let_go)
+  @pacer.settle_pauses(edit @feeds, @tallies, @watermark, :let_go)
 }
 
 // Takes in an item, or hands it back if its time is before the combined watermark, or further ahead
 // than its feed's `max_jump` allows. A late item still counts toward its feed's learned lag. One
 // that's too far ahead changes nothing, and may be pushed again later. One that's accepted
 // can set off `max_held`, which may release it at once.
+//
+// It's inline because a call would slow a merge by up to a fifth.
 pub inline fn Merger.push(edit self, id: Id, time: Moment, take value: T) -> Outcome<Id, T>
     fails Refusal {
   spec pushed = Item<Id, T> { feed: id, time, value: old value }
@@ -398,42 +385,11 @@ pub inline fn Merger.push(edit self, id: Id, time: Moment, take value: T) -> Out
     :accepted
   }
 
-  prove if @pausing is :usual { are_paused_heard(@feeds, @watermark) }
-
-  // Only a feed that wasn't ahead can be the last to catch up with `max_wait`.
-  may_restore = @pausing is :capped(_) or @pausing is :overtaking and not was_ahead
-
-  // A feed that was ahead held nothing back, and one that isn't ahead now is holding the combined
-  // watermark where it is. Either way, the others needn't be looked at. Nor need they while it's
-  // only following the newest item, which they've all passed.
-  if was_ahead and @pausing is :capped(floor) and @front.past_newest < floor {
-    @watermark = max(@watermark, @front.past_newest)
-  } else if @pausing is :capped(_) or not was_ahead and feed.is_ahead_of(@watermark) {
-    advance(edit @watermark, edit @straggler, edit @pausing, @feeds, @front.past_newest)
-  }
-
-  prove @watermark == max(old @watermark, allowed_by(@feeds, @front.past_newest))
-  prove is_cap_of(@pausing, @feeds, @watermark, @front.past_newest)
-  spec unforced = @watermark
-  prove every entry in @backlog.entries() { entry.item.time < @front.past_newest }
-  prove @limiter.is_in_step(@backlog, @watermark, @latest_tick)
-  prove @limiter.is_none_overdue(@watermark, @backlog, @latest_tick)
+  change = change_by_sender(was_ahead, feed.is_ahead_of(@watermark))
+  @pacer.advance(edit @watermark, @feeds, @front.past_newest, change)
   @limiter.enforce_max_held(edit @watermark, edit @backlog)
-  prove every entry in @backlog.entries() { entry.item.time < @front.past_newest }
   proof pauses_nobody(@feeds, old @watermark, @watermark)
-  prove if @pausing is :capped(_) { @watermark == unforced }
-  spec heard = @feeds
-  if may_restore {
-    restore_pauses(edit @pausing, edit @straggler, edit @feeds, @tallies, @watermark)
-  }
-
-  // That changed nothing but the silences of the feeds that are now paused.
-  prove every other: Id {
-    is_kept(@feeds.get(other), heard.get(other), @watermark, @pausing is :usual)
-  }
-
-  prove identical(@feeds.get(id), heard.get(id))
-  prove unforced == max(old @watermark, allowed_by(@feeds, @front.past_newest))
+  @pacer.settle_pauses(edit @feeds, @tallies, @watermark, change)
   outcome
 }
 
@@ -455,16 +411,10 @@ pub fn Merger.declare(edit self, id: Id, watermark: Moment) fails Refusal {
   was_ahead = feed.is_ahead_of(@watermark)
   feed.declare(watermark)
   @front.declare(watermark)
-  if was_ahead { return }
 
-  was_usual = @pausing is :usual
-  if @pausing is :capped(_) or feed.is_ahead_of(@watermark) {
-    advance(edit @watermark, edit @straggler, edit @pausing, @feeds, @front.past_newest)
-  }
-
-  if not was_usual {
-    restore_pauses(edit @pausing, edit @straggler, edit @feeds, @tallies, @watermark)
-  }
+  change = change_by_sender(was_ahead, feed.is_ahead_of(@watermark))
+  @pacer.advance(edit @watermark, @feeds, @front.past_newest, change)
+  @pacer.settle_pauses(edit @feeds, @tallies, @watermark, change)
 }
 
 // Sets aside each feed that has been silent for its `idle_after`, until it next pushes or declares.
@@ -514,23 +464,12 @@ pub fn Merger.tick(edit self, now: MonotonicTime) {
   @latest_tick = now
   @front.tick(now)
 
-  was_usual = @pausing is :usual
-  time_silences(edit @feeds, @tallies, now, @watermark, may_pause: was_usual)
-  prove if was_usual { are_paused_heard(@feeds, @watermark) }
+  time_silences(edit @feeds, @tallies, now, @watermark, may_pause: @pacer.pausing is :usual)
 
-  advance(edit @watermark, edit @straggler, edit @pausing, @feeds, @front.past_newest)
-  spec backlog_before = @backlog
-  unforced = @watermark
-  @limiter.tick(edit @watermark, edit @backlog, @front.past_newest, now)
-  if @watermark > unforced { @pausing = :overtaking }
-  prove @backlog.count_from(old @watermark) == backlog_before.count_from(old @watermark)
-  prove @backlog.count_from(@watermark) <= @backlog.count_from(old @watermark)
+  @pacer.advance(edit @watermark, @feeds, @front.past_newest, :let_go)
+  max_wait = @limiter.tick(edit @watermark, edit @backlog, @front.past_newest, now)
   proof pauses_nobody(@feeds, old @watermark, @watermark)
-  if not was_usual {
-    restore_pauses(edit @pausing, edit @straggler, edit @feeds, @tallies, @watermark)
-  }
-
-  prove unforced == max(old @watermark, allowed_by(@feeds, @front.past_newest))
+  @pacer.settle_pauses(edit @feeds, @tallies, @watermark, :let_go, max_wait)
 }
 
 // Replaces both limits, which take effect at once. Loosening one takes nothing back. Changing
@@ -543,14 +482,11 @@ pub fn Merger.set_limits(edit self, limits: Limits) {
   claim @limiter.starts == if limits.max_wait is none { [] } else { old @limiter.starts }
 
   @limiter.set(limits)
-  unforced = @watermark
-  @limiter.enforce_max_wait(edit @watermark, edit @backlog, @latest_tick)
-  if @watermark > unforced { @pausing = :overtaking }
+
+  @pacer.advance(edit @watermark, @feeds, @front.past_newest, :nothing)
+  max_wait = @limiter.enforce_max_wait(edit @watermark, edit @backlog, @latest_tick)
   @limiter.enforce_max_held(edit @watermark, edit @backlog)
-  if @pausing is :overtaking and limits.max_wait is none {
-    @pausing = :usual
-    restore_pauses(edit @pausing, edit @straggler, edit @feeds, @tallies, @watermark)
-  }
+  @pacer.settle_pauses(edit @feeds, @tallies, @watermark, :nothing, max_wait)
 }
 
 // Removes and returns the next released item, or returns none if no more are released yet.
@@ -623,7 +559,7 @@ pub fn Merger.is_paused(self, id: Id) -> Bool {
     @feeds.get(id) is some(asked) and asked.watermark > @watermark
   }
 
-  @pausing is :usual
+  @pacer.pausing is :usual
     and @feeds.get(id) is some(feed)
     and feed.has_reason_to_pause(@watermark, has_too_many(@tallies, id, @watermark))
 }
@@ -679,122 +615,4 @@ fn time_silences<Id: Key>(
       }
     }
   }
-}
-
-// Ends a call that began with no feed being paused, by going back to the usual rules if the reason
-// has gone. They can pause a feed whose silence was being timed. That silence is forgotten, so that
-// the feed has its whole timeout when it resumes.
-fn restore_pauses<Id: Key + Copy + Owned>(
-  edit pausing: Pausing,
-  edit straggler: Id?,
-  edit all: Map<Id, Feed>,
-  tallies: Map<Id, Tally>,
-  combined: Moment,
-) {
-  proved require every id, feed in all { is_tally_of(tallies.get(id), feed, combined) }
-  claim pausing
-    == if old pausing is :overtaking and not is_trailed(old all, combined) {
-      :usual
-    } else {
-      old pausing
-    }
-
-  claim every id: Id {
-    is_kept(all.get(id), (old all).get(id), combined, pausing is :usual)
-  }
-
-  claim survey(all).lowest == survey(old all).lowest and has_idle(all) == has_idle(old all)
-  claim is_awaited(all, combined) == is_awaited(old all, combined)
-  claim is_trailed(all, combined) == is_trailed(old all, combined)
-  claim if pausing is :usual { are_paused_heard(all, combined) }
-
-  if pausing is :overtaking and not is_any_behind(edit straggler, all, combined) {
-    pausing = :usual
-  }
-
-  if pausing is not :usual { return }
-  for id, edit feed in all {
-    spec was = feed
-    prove has_too_many(tallies, id, combined) == is_past_its_count(feed, combined)
-    if feed.has_reason_to_pause(combined, has_too_many(tallies, id, combined)) {
-      feed.forget_silence()
-    }
-
-    prove feed.is_kept(was, calls_for_pause(was, combined))
-  }
-
-  prove every id, was in old all {
-    all.get(id) is some(feed) and feed.is_kept(was, calls_for_pause(was, combined))
-  }
-}
-
-// Whether more than its `pause_above` of a feed's items are held.
-fn has_too_many<Id: Key>(tallies: Map<Id, Tally>, id: Id, combined: Moment) -> Bool {
-  not tallies.is_empty() and tallies.get(id) is some(tally) and tally.is_over(combined)
-}
-
-// Moves the combined watermark as far as the active feeds allow. If there are none, or any feed is
-// idle, it moves no further than it takes to release every item.
-//
-// This, `push` and `enforce_max_held` are inline so that the limits don't slow a merge without
-// them.
-inline fn advance<Id: Key + Copy + Owned>(
-  edit watermark: Moment,
-  edit straggler: Id?,
-  edit pausing: Pausing,
-  all: Map<Id, Feed>,
-  past_newest: Moment,
-) {
-  claim watermark == max(old watermark, allowed_by(all, past_newest))
-  claim is_cap_of(pausing, all, watermark, past_newest)
-  claim (pausing is :overtaking) == (old pausing is :overtaking and pausing is not :capped(_))
-
-  if pausing is :capped(_) { pausing = :usual }
-
-  // A limit can overtake a feed between its pushes, and then each push gets past the combined
-  // watermark again. While the straggler is still behind, that can't move it.
-  if straggler is some(id) {
-    if all.get(id) is some(feed) and feed.is_behind(watermark) { return }
-    straggler = none
-  }
-
-  found = survey(all)
-  lowest = found.lowest else {
-    watermark = max(watermark, past_newest)
-    return
-  }
-
-  if lowest < watermark {
-    straggler = active_feed_at(all, lowest)
-  } else if found.has_idle and lowest > max(watermark, past_newest) {
-    watermark = max(watermark, past_newest)
-    pausing = :capped(lowest)
-  } else {
-    watermark = lowest
-  }
-}
-
-// Whether any active feed is behind the combined watermark. The straggler is asked first.
-fn is_any_behind<Id: Key + Copy + Owned>(
-  edit straggler: Id?,
-  all: Map<Id, Feed>,
-  combined: Moment,
-) -> Bool {
-  claim result == is_trailed(all, combined)
-
-  if straggler is some(id) and all.get(id) is some(feed) and feed.is_behind(combined) {
-    return true
-  }
-
-  lowest = survey(all).lowest else return false
-  if lowest < combined { straggler = active_feed_at(all, lowest) }
-  lowest < combined
-}
-
-fn active_feed_at<Id: Key + Copy + Owned>(all: Map<Id, Feed>, watermark: Moment) -> Id? {
-  for id, feed in all {
-    if feed.is_active() and feed.watermark == watermark { return id }
-  }
-
-  none
 }

@@ -31,23 +31,7 @@ spec fn Merger.unforced(self, before: Moment) -> Moment {
   max(before, allowed_by(@feeds, @front.past_newest))
 }
 
-// Whether `:capped` is used exactly when its comment says, with every item released.
-spec fn is_cap_of<Id: Key>(
-  pausing: Pausing,
-  all: Map<Id, Feed>,
-  combined: Moment,
-  past_newest: Moment,
-) -> Bool {
-  if pausing is :capped(floor) {
-    past_newest <= combined < floor
-      and (every _, feed in all { not feed.is_active() or feed.watermark >= floor })
-      and has_idle(all)
-  } else {
-    is_awaited(all, combined) or not has_active(all)
-  }
-}
-
-internal spec fn Merger.is_overtaking(self) -> Bool { @pausing is :overtaking }
+internal spec fn Merger.is_overtaking(self) -> Bool { @pacer.pausing is :overtaking }
 
 // Whether neither exception to pausing applies.
 internal spec fn Merger.may_pause(self) -> Bool {

@@ -17,6 +17,9 @@ pub data Limits {
 // `until`, just past that item, so the others that the tick found need no Wait of their own.
 data Wait { since: MonotonicTime, until: Moment }
 
+// What `max_wait` has done in a call. It's `off` if there's no such limit.
+pub type WaitEffect = nothing | released | off
+
 pub type Limiter {
   pub readonly limits: Limits = Limits {},
   waits: Deque<Wait> = Deque(),
@@ -47,7 +50,7 @@ pub fn Limiter.tick<Id: Ordered + Owned, T: Owned>(
   edit backlog: Backlog<Id, T>,
   past_newest: Moment,
   now: MonotonicTime,
-) {
+) -> WaitEffect {
   proved require @is_in_step(backlog, watermark, now)
   proved require every entry in backlog.entries() { entry.item.time < past_newest }
   proved require past_newest <= watermark
@@ -57,8 +60,9 @@ pub fn Limiter.tick<Id: Ordered + Owned, T: Owned>(
   claim @limits == old @limits and @has_started_waits(old @starts, backlog.arrivals, now)
   claim @is_in_step(backlog, watermark, now) and @is_none_overdue(watermark, backlog, now)
   claim watermark == old watermark or @is_past_overdue(watermark, backlog, now)
+  claim @is_effect(result, watermark, old watermark)
 
-  if @limits.max_wait is none { return }
+  if @limits.max_wait is none { return :off }
   @starts = proof_only(padded(@starts, backlog.arrivals, now))
   is_covered = @waits.last() is some(last) and last.until >= past_newest
   if not is_covered { @waits.push_back(Wait { since: now, until: past_newest }) }
@@ -72,17 +76,18 @@ pub fn Limiter.enforce_max_wait<Id: Ordered + Owned, T: Owned>(
   edit watermark: Moment,
   edit backlog: Backlog<Id, T>,
   now: MonotonicTime,
-) {
+) -> WaitEffect {
   proved require @is_in_step(backlog, watermark, now)
   claim has_forced(@forced - old @forced, backlog, old backlog, watermark, old watermark)
   claim @limits == old @limits and @starts == old @starts
   claim @is_in_step(backlog, watermark, now) and @is_none_overdue(watermark, backlog, now)
   claim watermark == old watermark or @is_past_overdue(watermark, backlog, now)
+  claim @is_effect(result, watermark, old watermark)
 
   // No Wait is kept for an item that has been released.
   claim every wait in @waits.items() { wait.until > watermark }
 
-  max_wait = @limits.max_wait else return
+  max_wait = @limits.max_wait else return :off
   var until = watermark
   while @waits.first() is some(wait) and (wait.until <= until or now - wait.since >= max_wait) {
     decreases @waits.size
@@ -99,11 +104,14 @@ pub fn Limiter.enforce_max_wait<Id: Ordered + Owned, T: Owned>(
   prove @is_none_overdue(until, backlog, now)
   prove until == watermark or @is_past_overdue(until, backlog, now)
   _ = backlog.queue_before(watermark)
+  has_released = until > watermark
   watermark = until
   @forced += backlog.queue_before(watermark)
+  if has_released { :released } else { :nothing }
 }
 
 // Releases the earliest held items, and any that tie with them, until at most `max_held` are left.
+// It's inline so that it doesn't slow a merge without that limit.
 pub inline fn Limiter.enforce_max_held<Id: Ordered + Owned, T: Owned>(
   edit self,
   edit watermark: Moment,
@@ -143,6 +151,10 @@ pub inline fn Limiter.enforce_max_held<Id: Ordered + Owned, T: Owned>(
 
 pub spec fn Limiter.is_too_many(self, held: Int) -> Bool {
   @limits.max_held is some(max_held) and held > max_held
+}
+
+spec fn Limiter.is_effect(self, effect: WaitEffect, watermark: Moment, before: Moment) -> Bool {
+  (effect is :off) == (@limits.max_wait is none) and (effect is :released) == (watermark > before)
 }
 
 // Whether an item's wait has reached `max_wait`.

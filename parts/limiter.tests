@@ -14,7 +14,7 @@ fn waits_after_ticks(watermark_at: fn(Int) -> Moment, past_newest_at: fn(Int) ->
       backlog.add(Item { feed: 0, time: past_newest - 1us, value: 0 })
     }
 
-    limiter.tick(edit watermark, edit backlog, past_newest, now)
+    _ = limiter.tick(edit watermark, edit backlog, past_newest, now)
   }
 
   limiter.waits.size

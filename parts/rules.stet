@@ -45,6 +45,14 @@ pub spec fn is_trailed<Id: Key>(all: Map<Id, Feed>, combined: Moment) -> Bool {
   any _, feed in all { feed.is_active() and feed.watermark < combined }
 }
 
+// Whether two sets of feeds hold the combined watermark back in just the same way.
+pub spec fn stand_alike<Id: Key>(a: Map<Id, Feed>, b: Map<Id, Feed>, combined: Moment) -> Bool {
+  survey(a).lowest == survey(b).lowest
+    and has_idle(a) == has_idle(b)
+    and is_awaited(a, combined) == is_awaited(b, combined)
+    and is_trailed(a, combined) == is_trailed(b, combined)
+}
+
 // The usual rule for pausing, in terms of the options that the caller gave.
 pub spec fn calls_for_pause(feed: Feed, combined: Moment) -> Bool {
   feed.activity is not :idle

@@ -1,0 +1,199 @@
+// Keeps the combined watermark, and the pauses, in step with the feeds.
+//
+// A call that changes a merge finishes in three steps: `advance`, then any limit that the call can
+// set off, and then `settle_pauses`. It says what it did with a Change, and it's decided here what
+// that calls for. The steps aren't one method of Merger, since its claims would have to hold on
+// the way in. They're inline because they usually do nothing, and a call would slow every push.
+
+import ./basics { beginning_of_time }
+import ./feed { Feed }
+import ./limiter { WaitEffect }
+import ./rules {
+  allowed_by, are_paused_heard, calls_for_pause, has_active, has_idle, is_awaited, is_kept,
+  is_past_its_count, is_tally_of, is_trailed, stand_alike,
+}
+import ./survey { Survey, survey }
+import ./tally { Tally, has_too_many }
+
+// What a call has done to the feeds. Only `let_go` can move the lowest active watermark past the
+// combined one, so the other cases spare most calls from looking at every feed.
+pub type Change =
+  // Nothing, or only a feed that was already ahead has been heard from. It held nothing back.
+  | nothing
+  // A feed has joined. It holds the combined watermark where it is.
+  | joined
+  // A feed has been heard from and isn't ahead. It does the same, but it may have drawn level.
+  | still_awaited
+  // A feed that held it back may have got ahead, left or been set aside.
+  | let_go
+
+pub table change_by_sender(was_ahead: Bool, is_ahead: Bool) -> Change {
+  true  | _     => :nothing
+  false | false => :still_awaited
+  false | true  => :let_go
+}
+
+// Whether feeds are paused by the usual rules, or else why none is.
+pub type Pausing =
+  | usual
+  // Every active feed is past the combined watermark, which an idle one keeps from following them.
+  | capped
+  // `max_wait` has released an item, and some active feed has been behind ever since.
+  | overtaking
+
+pub type Pacer<Id: Key + Copy + Owned> {
+  pub readonly pausing: Pausing = :usual,
+  // These two save looking at every feed. The straggler is the one that was last found furthest
+  // behind the combined watermark.
+  straggler: Id? = none,
+  // The floor is past the combined watermark exactly when every active feed is, and then they've
+  // all reached it.
+  pub readonly floor: Moment = beginning_of_time,
+}
+
+pub fn Pacer.new() -> Pacer<Id> { Pacer {} }
+
+// Moves the combined watermark as far as the active feeds allow. If there are none, or any feed is
+// idle, it moves no further than `past_newest`, which is far enough to release every item.
+pub inline fn Pacer.advance(
+  edit self,
+  edit watermark: Moment,
+  all: Map<Id, Feed>,
+  past_newest: Moment,
+  change: Change,
+) {
+  proved require if change is :joined | :still_awaited { is_awaited(all, watermark) }
+  proved require if change is :nothing {
+    is_floor_of(@floor, all, watermark) and (has_active(all) or past_newest <= watermark)
+  }
+
+  claim watermark == max(old watermark, allowed_by(all, past_newest))
+  claim is_floor_of(@floor, all, watermark) and @pausing == old @pausing
+
+  if change is :nothing {
+    if @floor <= watermark { return }
+
+    // Only an idle feed is keeping it back, so it follows the newest item as far as the floor.
+    if past_newest < @floor {
+      watermark = max(watermark, past_newest)
+      return
+    }
+  }
+
+  @floor = beginning_of_time
+  if change is :joined | :still_awaited { return }
+
+  found = @survey_unless_behind(all, watermark) else return
+  lowest = found.lowest else {
+    watermark = max(watermark, past_newest)
+    return
+  }
+
+  @floor = lowest
+  watermark = max(watermark, if found.has_idle { min(lowest, past_newest) } else { lowest })
+}
+
+// Works out which exception to pausing applies, if any. When one ends, the usual rules can pause a
+// feed whose silence was being timed. That's forgotten, so that it later has its whole timeout.
+pub inline fn Pacer.settle_pauses(
+  edit self,
+  edit all: Map<Id, Feed>,
+  tallies: Map<Id, Tally>,
+  combined: Moment,
+  change: Change,
+  max_wait: WaitEffect = :nothing,
+) {
+  spec is_in_spell = max_wait is :released or max_wait is :nothing and old @pausing is :overtaking
+
+  proved require every id, feed in all { is_tally_of(tallies.get(id), feed, combined) }
+  proved require is_floor_of(@floor, all, combined)
+  proved require if @pausing is :usual { are_paused_heard(all, combined) }
+  proved require if max_wait is :released
+      or @pausing is :overtaking and change is :nothing | :joined {
+    is_trailed(all, combined)
+  }
+
+  claim (@pausing is :overtaking) == (is_in_spell and is_trailed(all, combined))
+  claim (@pausing is :capped) == (@floor > combined) and @floor == old @floor
+  claim if @pausing is :usual { are_paused_heard(all, combined) }
+  claim every id: Id {
+    is_kept(all.get(id), (old all).get(id), combined, @pausing is :usual)
+  }
+
+  claim stand_alike(all, old all, combined)
+
+  was_usual = @pausing is :usual
+  is_overtaking = match max_wait {
+    :released => true
+    :off => false
+    :nothing => @pausing is :overtaking
+      and (change is :nothing | :joined or @survey_unless_behind(all, combined) is none)
+  }
+
+  @pausing = if is_overtaking { :overtaking } else if @floor > combined { :capped } else { :usual }
+  if not was_usual and @pausing is :usual { forget_paused_silences(edit all, tallies, combined) }
+}
+
+// Returns none if an active feed is behind the combined watermark. A limit can overtake a feed
+// between its pushes, and then each of them lets go again, so the straggler is asked first.
+inline fn Pacer.survey_unless_behind(edit self, all: Map<Id, Feed>, combined: Moment) -> Survey? {
+  claim (result is none) == is_trailed(all, combined)
+  claim if result is some(found) { found == survey(all) }
+  claim @floor == old @floor and @pausing == old @pausing
+
+  if @straggler is some(id) {
+    if all.get(id) is some(feed) and feed.is_behind(combined) { return none }
+    @straggler = none
+  }
+
+  found = survey(all)
+  if found.lowest is some(lowest) and lowest < combined {
+    @straggler = active_feed_at(all, lowest)
+    return none
+  }
+
+  found
+}
+
+fn active_feed_at<Id: Key + Copy + Owned>(all: Map<Id, Feed>, watermark: Moment) -> Id? {
+  for id, feed in all {
+    if feed.is_active() and feed.watermark == watermark { return id }
+  }
+
+  none
+}
+
+fn forget_paused_silences<Id: Key>(
+  edit all: Map<Id, Feed>,
+  tallies: Map<Id, Tally>,
+  combined: Moment,
+) {
+  proved require every id, feed in all { is_tally_of(tallies.get(id), feed, combined) }
+  claim every id: Id { is_kept(all.get(id), (old all).get(id), combined, true) }
+  claim stand_alike(all, old all, combined) and are_paused_heard(all, combined)
+
+  for id, edit feed in all {
+    spec was = feed
+    prove has_too_many(tallies, id, combined) == is_past_its_count(feed, combined)
+    if feed.has_reason_to_pause(combined, has_too_many(tallies, id, combined)) {
+      feed.forget_silence()
+    }
+
+    prove feed.is_kept(was, calls_for_pause(was, combined))
+  }
+
+  prove every id, was in old all {
+    all.get(id) is some(feed) and feed.is_kept(was, calls_for_pause(was, combined))
+  }
+}
+
+// Whether a floor is what the comment on that field says.
+pub spec fn is_floor_of<Id: Key>(floor: Moment, all: Map<Id, Feed>, combined: Moment) -> Bool {
+  if floor > combined {
+    (every _, feed in all { not feed.is_active() or feed.watermark >= floor })
+      and has_active(all)
+      and has_idle(all)
+  } else {
+    is_awaited(all, combined) or not has_active(all)
+  }
+}
