@@ -16,13 +16,13 @@ import ./parts/feed as feeds { Feed }
 import ./parts/front { Front }
 import ./parts/lag
 import ./parts/limiter { Limiter }
-import ./parts/pacer { Pacer, change_by_sender, is_floor_of }
+import ./parts/pacer { Pacer, is_floor_of }
+import ./parts/roster { Roster }
 import ./parts/rules {
   allowed_by, are_paused_heard, calls_for_pause, has_active, has_idle, is_awaited, is_kept,
-  is_raised_to, is_tally_of, is_too_far, is_trailed, pauses_nobody,
+  is_raised_to, is_too_far, is_trailed, pauses_nobody,
 }
 import ./parts/survey { survey }
-import ./parts/tally { Tally, has_too_many }
 
 part terms
 
@@ -74,12 +74,7 @@ Refusal is Shown {
 // Merges values of type T, from feeds that are named by an Id such as a Text or an Int. Items with
 // the same time come out in the order of their feeds' ids, and then in the order they were pushed.
 pub type Merger<Id: Key + Ordered + Copy + Owned, T: Owned> {
-  feeds: Map<Id, Feed>,
-  // The `max_jump` of each feed that has one. In Feed, it would slow every pass over the feeds.
-  max_jumps: Map<Id, Span>,
-  // A Tally for each feed that has a `pause_above`, kept out of Feed for the same reason. A merge
-  // with none doesn't look here, since even a lookup in an empty Map would slow it.
-  tallies: Map<Id, Tally>,
+  roster: Roster<Id>,
   backlog: backlog.Backlog<Id, T>,
   // The combined watermark. Everything before it has been released, so once `next` returns none,
   // no earlier item will ever come out.
@@ -90,10 +85,7 @@ pub type Merger<Id: Key + Ordered + Copy + Owned, T: Owned> {
   latest_tick: MonotonicTime,
   limiter: Limiter,
 }
-  claim every id, feed in @feeds { @max_jumps.get(id) == feed.options.max_jump }
-  claim every id, _ in @max_jumps { @feeds.has(id) }
-  claim every id, feed in @feeds { is_tally_of(@tallies.get(id), feed, @watermark) }
-  claim every id, _ in @tallies { @feeds.has(id) }
+  claim @roster.is_counted_by(@watermark)
 
   // `past_newest` is just past the newest waiting item, unless that has been released already.
   claim every entry in @waiting() { entry.item.time < @front.past_newest }
@@ -128,7 +120,7 @@ pub type Merger<Id: Key + Ordered + Copy + Owned, T: Owned> {
   // With no feed active, the combined watermark moves no further than just past an item that's
   // waiting.
   claim every pub method {
-    if @watermark > old @watermark and every _, feed in @feeds { not feed.is_active() } {
+    if @watermark > old @watermark and every _, feed in @roster.feeds { not feed.is_active() } {
       any entry in @waiting() { entry.item.time + 1us == @watermark }
     }
   }
@@ -136,28 +128,28 @@ pub type Merger<Id: Key + Ordered + Copy + Owned, T: Owned> {
   // An idle feed may wake up. So while there's one, the combined watermark doesn't move on beyond
   // the items, which would make that feed's next ones late for nothing.
   claim every pub method {
-    if @watermark > old @watermark and has_idle(@feeds) {
+    if @watermark > old @watermark and has_idle(@roster.feeds) {
       any entry in @waiting() { @watermark <= entry.item.time + 1us }
     }
   }
 
   // Nor does it lag. Either an active feed is holding it, or everything has been released and
   // any active feed is being kept waiting by an idle one.
-  claim is_awaited(@feeds, @watermark)
-    or @front.past_newest <= @watermark and if has_active(@feeds) { has_idle(@feeds) }
+  claim is_awaited(@roster.feeds, @watermark)
+    or @front.past_newest <= @watermark and if has_active(@roster.feeds) { has_idle(@roster.feeds) }
 
-  claim is_floor_of(@pacer.floor, @feeds, @watermark)
+  claim is_floor_of(@pacer.floor, @roster.feeds, @watermark)
   claim (@pacer.pausing is :capped) == (@pacer.floor > @watermark)
 
   // A spell of overtaking starts when `max_wait` releases an item, and lasts for just as long as an
   // active feed is behind and there's a `max_wait`.
   claim if @is_overtaking() {
-    @limiter.limits.max_wait is not none and is_trailed(@feeds, @watermark)
+    @limiter.limits.max_wait is not none and is_trailed(@roster.feeds, @watermark)
   }
   claim every pub method {
     @is_overtaking()
       == (@limiter.limits.max_wait is not none
-        and is_trailed(@feeds, @watermark)
+        and is_trailed(@roster.feeds, @watermark)
         and ((old self).is_overtaking()
           or not @limiter.is_none_overdue(@unforced(old @watermark), @backlog, @latest_tick)))
   }
@@ -165,16 +157,17 @@ pub type Merger<Id: Key + Ordered + Copy + Owned, T: Owned> {
   // No item is both late and too far ahead, since the watermarks don't outrun the front and a
   // standstill is never negative.
   claim @watermark <= @front.time() + 1us
-  claim every _, feed in @feeds { max(feed.watermark, feed.newest) <= @front.time() }
+  claim every _, feed in @roster.feeds { max(feed.watermark, feed.newest) <= @front.time() }
   claim if @front.still_since() is some(start) { start <= @latest_tick }
 
   // No silence is being timed for a paused feed, so it has its whole timeout when it resumes.
-  claim if @may_pause() { are_paused_heard(@feeds, @watermark) }
+  claim if @may_pause() { are_paused_heard(@roster.feeds, @watermark) }
 
   // Only `tick` sets a feed aside, or starts to time its silence.
   claim every pub method except [tick] {
-    every id, feed in @feeds {
-      feed.activity is :heard or (old @feeds).get(id) is some(was) and was.activity == feed.activity
+    every id, feed in @roster.feeds {
+      feed.activity is :heard
+        or (old @roster.feeds).get(id) is some(was) and was.activity == feed.activity
     }
   }
 
@@ -183,22 +176,23 @@ pub type Merger<Id: Key + Ordered + Copy + Owned, T: Owned> {
 
   // Only `join` and `leave` change which feeds there are, and a feed keeps its options.
   claim every pub method except [join, leave] {
-    (every id, _ in @feeds { (old @feeds).has(id) }) and every id, was in old @feeds {
-      @feeds.get(id) is some(feed) and feed.options == was.options
-    }
+    (every id, _ in @roster.feeds { (old @roster.feeds).has(id) })
+      and every id, was in old @roster.feeds {
+        @roster.feeds.get(id) is some(feed) and feed.options == was.options
+      }
   }
 
   // A feed's own watermark never goes backward either.
   claim every pub method {
-    every id, was in old @feeds {
-      if @feeds.get(id) is some(feed) { feed.watermark >= was.watermark }
+    every id, was in old @roster.feeds {
+      if @roster.feeds.get(id) is some(feed) { feed.watermark >= was.watermark }
     }
   }
 
   // Only `push` changes what's known of a feed's items.
   claim every pub method except [push] {
-    every id, was in old @feeds {
-      if @feeds.get(id) is some(feed) {
+    every id, was in old @roster.feeds {
+      if @roster.feeds.get(id) is some(feed) {
         feed.newest == was.newest
           and identical(feed.learner, was.learner)
           and feed.accepted == was.accepted
@@ -208,8 +202,8 @@ pub type Merger<Id: Key + Ordered + Copy + Owned, T: Owned> {
 
   // Only `push` and `declare` move a feed's watermark.
   claim every pub method except [push, declare] {
-    every id, was in old @feeds {
-      if @feeds.get(id) is some(feed) { feed.watermark == was.watermark }
+    every id, was in old @roster.feeds {
+      if @roster.feeds.get(id) is some(feed) { feed.watermark == was.watermark }
     }
   }
 
@@ -229,15 +223,13 @@ pub type Merger<Id: Key + Ordered + Copy + Owned, T: Owned> {
 
 pub fn Merger.new() -> Merger<Id, T> {
   claim result.waiting().size == 0 and result.accepted_count() == 0
-  claim result.feeds.size == 0 and result.watermark == beginning_of_time
+  claim result.roster.feeds.size == 0 and result.watermark == beginning_of_time
   claim result.latest_tick == MonotonicTime.distant_past()
   claim result.front.time() == beginning_of_time and result.front.still_since() is none
   claim result.limiter.limits == Limits { max_wait: none, max_held: none } and result.forced() == 0
 
   Merger {
-    feeds: Map(),
-    max_jumps: Map(),
-    tallies: Map(),
+    roster: Roster.new(),
     backlog: backlog.Backlog.new(),
     watermark: beginning_of_time,
     pacer: Pacer.new(),
@@ -250,9 +242,9 @@ pub fn Merger.new() -> Merger<Id, T> {
 // Adds a feed. The combined watermark stays where it is until this feed has passed it, so join all
 // the feeds that you know of before you push anything.
 pub fn Merger.join(edit self, id: Id, options: Options = Options {}) fails Refusal {
-  claim if (old @feeds).has(id) { fails :already_joined } else { succeeds }
+  claim if (old @roster.feeds).has(id) { fails :already_joined } else { succeeds }
   claim if succeeds {
-    @feeds.get(id) is some(feed)
+    @roster.feeds.get(id) is some(feed)
       and feed.options == options
       and feed.watermark == beginning_of_time
       and feed.newest == beginning_of_time
@@ -261,26 +253,24 @@ pub fn Merger.join(edit self, id: Id, options: Options = Options {}) fails Refus
       and feed.activity is :heard
   }
 
-  claim @are_others_kept(id, old @feeds) and @watermark == old @watermark
+  claim @are_others_kept(id, old @roster.feeds) and @watermark == old @watermark
 
-  if @feeds.has(id) { fail :already_joined }
-  @feeds[id] = Feed.new(options)
-  if options.max_jump is some(jump) { @max_jumps[id] = jump }
-  if options.pause_above is some(count) { @tallies[id] = Tally.new(count) }
-  @pacer.advance(edit @watermark, @feeds, @front.past_newest, :joined)
-  @pacer.settle_pauses(edit @feeds, @tallies, @watermark, :joined)
+  if @roster.feeds.has(id) { fail :already_joined }
+  @roster.add(id, options)
+
+  @pacer.advance(edit @watermark, @roster.feeds, @front.past_newest, :joined)
+  @pacer.settle_pauses(edit @roster, @watermark, :joined)
 }
 
 // Removes a feed that has ended. Its items still come out in their turn, and its id may join again.
 pub fn Merger.leave(edit self, id: Id) fails Refusal {
-  claim if (old @feeds).has(id) { succeeds } else { fails :unknown_feed }
-  claim not @feeds.has(id) and @are_others_kept(id, old @feeds)
+  claim if (old @roster.feeds).has(id) { succeeds } else { fails :unknown_feed }
+  claim not @roster.feeds.has(id) and @are_others_kept(id, old @roster.feeds)
 
-  if @feeds.swap_remove(id) is none { fail :unknown_feed }
-  _ = @max_jumps.swap_remove(id)
-  _ = @tallies.swap_remove(id)
-  @pacer.advance(edit @watermark, @feeds, @front.past_newest, :let_go)
-  @pacer.settle_pauses(edit @feeds, @tallies, @watermark, :let_go)
+  if not @roster.remove(id) { fail :unknown_feed }
+
+  @pacer.advance(edit @watermark, @roster.feeds, @front.past_newest, :let_go)
+  @pacer.settle_pauses(edit @roster, @watermark, :let_go)
 }
 
 // Takes in an item, or hands it back if its time is before the combined watermark, or further ahead
@@ -294,7 +284,7 @@ pub inline fn Merger.push(edit self, id: Id, time: Moment, take value: T) -> Out
   spec pushed = Item<Id, T> { feed: id, time, value: old value }
   spec arrival = (old self).accepted_count()
 
-  claim if not (old @feeds).has(id) {
+  claim if not (old @roster.feeds).has(id) {
     fails :unknown_feed
   } else if time == end_of_time {
     fails :time_out_of_range
@@ -302,7 +292,7 @@ pub inline fn Merger.push(edit self, id: Id, time: Moment, take value: T) -> Out
     succeeds
   }
 
-  claim if succeeds and (old @feeds).get(id) is some(was) {
+  claim if succeeds and (old @roster.feeds).get(id) is some(was) {
     (result is :too_far(_)) == is_too_far(time, was, old @front, old @latest_tick)
   }
 
@@ -318,7 +308,7 @@ pub inline fn Merger.push(edit self, id: Id, time: Moment, take value: T) -> Out
   }
 
   claim if succeeds and result is not :too_far(_) {
-    @feeds.get(id) is some(sender) and sender.activity is :heard
+    @roster.feeds.get(id) is some(sender) and sender.activity is :heard
   }
 
   claim if succeeds { (result is :late(_)) == (time < old @watermark) }
@@ -331,8 +321,8 @@ pub inline fn Merger.push(edit self, id: Id, time: Moment, take value: T) -> Out
   }
 
   // The sender's watermark rises to its newest item less its lag, and no further.
-  claim if succeeds and result is not :too_far(_) and (old @feeds).get(id) is some(was) {
-    @feeds.get(id) is some(sender)
+  claim if succeeds and result is not :too_far(_) and (old @roster.feeds).get(id) is some(was) {
+    @roster.feeds.get(id) is some(sender)
       and sender.newest == max(was.newest, time)
       and match was.options.watermark {
         :declared => sender.watermark == was.watermark
@@ -346,50 +336,43 @@ pub inline fn Merger.push(edit self, id: Id, time: Moment, take value: T) -> Out
   // The lag is learned from how far each item is behind its feed's newest.
   claim if succeeds
       and result is not :too_far(_)
-      and (old @feeds).get(id) is some(was)
+      and (old @roster.feeds).get(id) is some(was)
       and was.learner is some(before) {
-    @feeds.get(id) is some(sender)
+    @roster.feeds.get(id) is some(sender)
       and sender.learner is some(learner)
       and learner.disorders == before.disorders + [max(was.newest - time, 0s)]
   }
 
   // Only an item that's accepted counts toward `pause_above`.
-  claim if succeeds and (old @feeds).get(id) is some(was) {
-    @feeds.get(id) is some(sender)
+  claim if succeeds and (old @roster.feeds).get(id) is some(was) {
+    @roster.feeds.get(id) is some(sender)
       and sender.accepted == if result is :accepted { was.accepted + [time] } else { was.accepted }
   }
 
-  claim @are_others_kept(id, old @feeds)
+  claim @are_others_kept(id, old @roster.feeds)
 
-  edit feed = @feeds.get(id) else fail :unknown_feed
-  if time == end_of_time { fail :time_out_of_range }
+  if time == end_of_time {
+    fail if @roster.feeds.has(id) { :time_out_of_range } else { :unknown_feed }
+  }
 
   item = Item<Id, T> { feed: id, time, value }
-  if @max_jumps.get(id) is some(jump) and not @front.allows(time, jump, @latest_tick) {
+  if @roster.max_jump(id) is some(jump) and not @front.allows(time, jump, @latest_tick) {
     return :too_far(item)
   }
 
-  was_ahead = feed.is_ahead_of(@watermark)
-  feed.observe(time)
-
+  change = @roster.observe(id, time, @watermark) else fail :unknown_feed
   outcome: Outcome<Id, T> = if time < @watermark {
     :late(item)
   } else {
     @backlog.add(item)
     @front.accept(time)
-    feed.accept(time)
-    if not @tallies.is_empty() and edit @tallies.get(id) is some(tally) {
-      tally.add(time, @watermark)
-    }
-
     :accepted
   }
 
-  change = change_by_sender(was_ahead, feed.is_ahead_of(@watermark))
-  @pacer.advance(edit @watermark, @feeds, @front.past_newest, change)
+  @pacer.advance(edit @watermark, @roster.feeds, @front.past_newest, change)
   @limiter.enforce_max_held(edit @watermark, edit @backlog)
-  proof pauses_nobody(@feeds, old @watermark, @watermark)
-  @pacer.settle_pauses(edit @feeds, @tallies, @watermark, change)
+  proof pauses_nobody(@roster.feeds, old @watermark, @watermark)
+  @pacer.settle_pauses(edit @roster, @watermark, change)
   outcome
 }
 
@@ -397,24 +380,21 @@ pub inline fn Merger.push(edit self, id: Id, time: Moment, take value: T) -> Out
 // so it's also a heartbeat. A feed's watermark never goes backward, so an earlier one is ignored.
 // It's believed whatever the feed's `max_jump`, so it can give a starting time or confirm a jump.
 pub fn Merger.declare(edit self, id: Id, watermark: Moment) fails Refusal {
-  claim if (old @feeds).has(id) { succeeds } else { fails :unknown_feed }
-  claim if (old @feeds).get(id) is some(was) {
-    @feeds.get(id) is some(sender)
+  claim if (old @roster.feeds).has(id) { succeeds } else { fails :unknown_feed }
+  claim if (old @roster.feeds).get(id) is some(was) {
+    @roster.feeds.get(id) is some(sender)
       and sender.activity is :heard
       and sender.watermark == max(was.watermark, watermark)
   }
 
   claim if succeeds { is_raised_to(watermark, @front, old @front) }
-  claim @are_others_kept(id, old @feeds)
+  claim @are_others_kept(id, old @roster.feeds)
 
-  edit feed = @feeds.get(id) else fail :unknown_feed
-  was_ahead = feed.is_ahead_of(@watermark)
-  feed.declare(watermark)
+  change = @roster.declare(id, watermark, @watermark) else fail :unknown_feed
   @front.declare(watermark)
 
-  change = change_by_sender(was_ahead, feed.is_ahead_of(@watermark))
-  @pacer.advance(edit @watermark, @feeds, @front.past_newest, change)
-  @pacer.settle_pauses(edit @feeds, @tallies, @watermark, change)
+  @pacer.advance(edit @watermark, @roster.feeds, @front.past_newest, change)
+  @pacer.settle_pauses(edit @roster, @watermark, change)
 }
 
 // Sets aside each feed that has been silent for its `idle_after`, until it next pushes or declares.
@@ -439,8 +419,8 @@ pub fn Merger.tick(edit self, now: MonotonicTime) {
   claim if now < old @latest_tick {
     identical(self, old self)
   } else {
-    every id, was in old @feeds {
-      @feeds.get(id) is some(feed) and match was.activity {
+    every id, was in old @roster.feeds {
+      @roster.feeds.get(id) is some(feed) and match was.activity {
         :heard => if (old self).should_pause(was) or @should_pause(was) {
           feed.activity is :heard
         } else {
@@ -464,29 +444,29 @@ pub fn Merger.tick(edit self, now: MonotonicTime) {
   @latest_tick = now
   @front.tick(now)
 
-  time_silences(edit @feeds, @tallies, now, @watermark, may_pause: @pacer.pausing is :usual)
+  @roster.time_silences(now, @watermark, may_pause: @pacer.pausing is :usual)
 
-  @pacer.advance(edit @watermark, @feeds, @front.past_newest, :let_go)
+  @pacer.advance(edit @watermark, @roster.feeds, @front.past_newest, :let_go)
   max_wait = @limiter.tick(edit @watermark, edit @backlog, @front.past_newest, now)
-  proof pauses_nobody(@feeds, old @watermark, @watermark)
-  @pacer.settle_pauses(edit @feeds, @tallies, @watermark, :let_go, max_wait)
+  proof pauses_nobody(@roster.feeds, old @watermark, @watermark)
+  @pacer.settle_pauses(edit @roster, @watermark, :let_go, max_wait)
 }
 
 // Replaces both limits, which take effect at once. Loosening one takes nothing back. Changing
 // `max_wait` keeps the waits so far, and removing it forgets them.
 pub fn Merger.set_limits(edit self, limits: Limits) {
   claim @limiter.limits == limits and every id: Id {
-    is_kept(@feeds.get(id), (old @feeds).get(id), @watermark, @may_pause())
+    is_kept(@roster.feeds.get(id), (old @roster.feeds).get(id), @watermark, @may_pause())
   }
 
   claim @limiter.starts == if limits.max_wait is none { [] } else { old @limiter.starts }
 
   @limiter.set(limits)
 
-  @pacer.advance(edit @watermark, @feeds, @front.past_newest, :nothing)
+  @pacer.advance(edit @watermark, @roster.feeds, @front.past_newest, :nothing)
   max_wait = @limiter.enforce_max_wait(edit @watermark, edit @backlog, @latest_tick)
   @limiter.enforce_max_held(edit @watermark, edit @backlog)
-  @pacer.settle_pauses(edit @feeds, @tallies, @watermark, :nothing, max_wait)
+  @pacer.settle_pauses(edit @roster, @watermark, :nothing, max_wait)
 }
 
 // Removes and returns the next released item, or returns none if no more are released yet.
@@ -505,7 +485,7 @@ pub fn Merger.next(edit self) -> Item<Id, T>? {
   }
 
   claim @watermark == old @watermark and @accepted_count() == (old self).accepted_count()
-  claim identical(@feeds, old @feeds)
+  claim identical(@roster.feeds, old @roster.feeds)
 
   first = @backlog.take_before(@watermark)
   spec taken = if first is none { [] } else { [before[0]] }
@@ -525,15 +505,15 @@ pub fn Merger.forced(self) -> Int { @limiter.forced }
 
 // Returns the feeds that have joined and not left, in the feed order.
 pub fn Merger.feed_ids(self) -> List<Id> {
-  claim result.is_sorted() and is_permutation(result, @feeds.keys())
+  claim result.is_sorted() and is_permutation(result, @roster.feeds.keys())
 
-  @feeds.keys().sorted()
+  @roster.feeds.keys().sorted()
 }
 
 // Returns none if the feed hasn't joined, or has left.
 pub fn Merger.status(self, id: Id) -> Status? {
-  claim (result is none) == not @feeds.has(id)
-  claim if result is some(status) and @feeds.get(id) is some(feed) {
+  claim (result is none) == not @roster.feeds.has(id)
+  claim if result is some(status) and @roster.feeds.get(id) is some(feed) {
     (status.state is :paused) == @should_pause(feed)
       and (status.state is :idle) == (feed.activity is :idle)
       and status.watermark == feed.watermark
@@ -544,7 +524,7 @@ pub fn Merger.status(self, id: Id) -> Status? {
       }
   }
 
-  (try @feeds.get(id)).status(@is_paused(id))
+  (try @roster.feeds.get(id)).status(@is_paused(id))
 }
 
 // Whether you should stop reading a feed for now, because it's more than its `max_lead` ahead, or
@@ -552,27 +532,25 @@ pub fn Merger.status(self, id: Id) -> Status? {
 // can still be pushed. No feed is paused while every active one is ahead, or from when `max_wait`
 // releases an item until no active feed is behind or that limit is removed.
 pub fn Merger.is_paused(self, id: Id) -> Bool {
-  claim result == (@feeds.get(id) is some(asked) and @should_pause(asked))
+  claim result == (@roster.feeds.get(id) is some(asked) and @should_pause(asked))
 
   // No feed is told to wait while the combined watermark is waiting for it.
   claim if result {
-    @feeds.get(id) is some(asked) and asked.watermark > @watermark
+    @roster.feeds.get(id) is some(asked) and asked.watermark > @watermark
   }
 
-  @pacer.pausing is :usual
-    and @feeds.get(id) is some(feed)
-    and feed.has_reason_to_pause(@watermark, has_too_many(@tallies, id, @watermark))
+  @pacer.pausing is :usual and @roster.has_reason_to_pause(id, @watermark)
 }
 
 // Names the feed that's holding things up, which is the active one with the lowest watermark, or
 // the first of those in the feed order. Returns none if no feed is active.
 pub fn Merger.holdup(self) -> Id? {
-  claim (result is none) == every _, feed in @feeds { not feed.is_active() }
+  claim (result is none) == every _, feed in @roster.feeds { not feed.is_active() }
   claim if result is some(named) {
-    @feeds.get(named) is some(holder)
+    @roster.feeds.get(named) is some(holder)
       and holder.is_active()
       and (holder.watermark <= @watermark or @count_from(@watermark) == 0)
-      and every id, feed in @feeds {
+      and every id, feed in @roster.feeds {
         if feed.is_active() { (holder.watermark, named) <= (feed.watermark, id) }
       }
   }
@@ -580,39 +558,8 @@ pub fn Merger.holdup(self) -> Id? {
   // The merge never waits for a feed that it has told to wait.
   claim if result is some(named) { not @is_paused(named) }
 
-  lowest = try survey(@feeds).lowest
-  @feeds
+  lowest = try survey(@roster.feeds).lowest
+  @roster.feeds
     .filter_map((id, feed) => if feed.is_active() and feed.watermark == lowest { id } else { none })
     .min()
-}
-
-// Gives a tick to every feed.
-fn time_silences<Id: Key>(
-  edit all: Map<Id, Feed>,
-  tallies: Map<Id, Tally>,
-  now: MonotonicTime,
-  combined: Moment,
-  may_pause: Bool,
-) {
-  proved require every id, feed in all { is_tally_of(tallies.get(id), feed, combined) }
-  claim every id, _ in all { (old all).has(id) }
-  claim every id, was in old all {
-    all.get(id) is some(feed)
-      and feed.is_ticked(was, now, may_pause and calls_for_pause(was, combined))
-  }
-
-  // A paused feed is silent because it was asked to be, so that time isn't held against it.
-  if not may_pause {
-    for _, edit feed in all { feed.tick(now) }
-  } else if tallies.is_empty() {
-    for _, edit feed in all {
-      if not feed.has_reason_to_pause(combined, has_too_many: false) { feed.tick(now) }
-    }
-  } else {
-    for id, edit feed in all {
-      if not feed.has_reason_to_pause(combined, has_too_many(tallies, id, combined)) {
-        feed.tick(now)
-      }
-    }
-  }
 }

@@ -12,7 +12,7 @@ pub spec fn Merger.waiting(self) -> [Entry<Id, T>] { @backlog.entries() }
 pub spec fn Merger.accepted_count(self) -> Int { @backlog.arrivals }
 
 // What's known about each feed that has joined and not left.
-internal spec fn Merger.members(self) -> Map<Id, Feed> { @feeds }
+internal spec fn Merger.members(self) -> Map<Id, Feed> { @roster.feeds }
 
 internal spec fn Merger.clock(self) -> MonotonicTime { @latest_tick }
 
@@ -28,14 +28,14 @@ spec fn Merger.count_from(self, time: Moment) -> Int { @backlog.count_from(time)
 
 // Where a combined watermark would go if there were no limits.
 spec fn Merger.unforced(self, before: Moment) -> Moment {
-  max(before, allowed_by(@feeds, @front.past_newest))
+  max(before, allowed_by(@roster.feeds, @front.past_newest))
 }
 
 internal spec fn Merger.is_overtaking(self) -> Bool { @pacer.pausing is :overtaking }
 
 // Whether neither exception to pausing applies.
 internal spec fn Merger.may_pause(self) -> Bool {
-  is_awaited(@feeds, @watermark) and not @is_overtaking()
+  is_awaited(@roster.feeds, @watermark) and not @is_overtaking()
 }
 
 internal spec fn Merger.should_pause(self, feed: Feed) -> Bool {
@@ -44,6 +44,6 @@ internal spec fn Merger.should_pause(self, feed: Feed) -> Bool {
 
 spec fn Merger.are_others_kept(self, id: Id, before: Map<Id, Feed>) -> Bool {
   every other: Id {
-    other == id or is_kept(@feeds.get(other), before.get(other), @watermark, @may_pause())
+    other == id or is_kept(@roster.feeds.get(other), before.get(other), @watermark, @may_pause())
   }
 }

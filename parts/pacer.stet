@@ -8,30 +8,11 @@
 import ./basics { beginning_of_time }
 import ./feed { Feed }
 import ./limiter { WaitEffect }
+import ./roster { Change, Roster }
 import ./rules {
-  allowed_by, are_paused_heard, calls_for_pause, has_active, has_idle, is_awaited, is_kept,
-  is_past_its_count, is_tally_of, is_trailed, stand_alike,
+  allowed_by, are_paused_heard, has_active, has_idle, is_awaited, is_kept, is_trailed, stand_alike,
 }
 import ./survey { Survey, survey }
-import ./tally { Tally, has_too_many }
-
-// What a call has done to the feeds. Only `let_go` can move the lowest active watermark past the
-// combined one, so the other cases spare most calls from looking at every feed.
-pub type Change =
-  // Nothing, or only a feed that was already ahead has been heard from. It held nothing back.
-  | nothing
-  // A feed has joined. It holds the combined watermark where it is.
-  | joined
-  // A feed has been heard from and isn't ahead. It does the same, but it may have drawn level.
-  | still_awaited
-  // A feed that held it back may have got ahead, left or been set aside.
-  | let_go
-
-pub table change_by_sender(was_ahead: Bool, is_ahead: Bool) -> Change {
-  true  | _     => :nothing
-  false | false => :still_awaited
-  false | true  => :let_go
-}
 
 // Whether feeds are paused by the usual rules, or else why none is.
 pub type Pausing =
@@ -97,41 +78,40 @@ pub inline fn Pacer.advance(
 // feed whose silence was being timed. That's forgotten, so that it later has its whole timeout.
 pub inline fn Pacer.settle_pauses(
   edit self,
-  edit all: Map<Id, Feed>,
-  tallies: Map<Id, Tally>,
+  edit roster: Roster<Id>,
   combined: Moment,
   change: Change,
   max_wait: WaitEffect = :nothing,
 ) {
   spec is_in_spell = max_wait is :released or max_wait is :nothing and old @pausing is :overtaking
 
-  proved require every id, feed in all { is_tally_of(tallies.get(id), feed, combined) }
-  proved require is_floor_of(@floor, all, combined)
-  proved require if @pausing is :usual { are_paused_heard(all, combined) }
+  proved require roster.is_counted_by(combined)
+  proved require is_floor_of(@floor, roster.feeds, combined)
+  proved require if @pausing is :usual { are_paused_heard(roster.feeds, combined) }
   proved require if max_wait is :released
       or @pausing is :overtaking and change is :nothing | :joined {
-    is_trailed(all, combined)
+    is_trailed(roster.feeds, combined)
   }
 
-  claim (@pausing is :overtaking) == (is_in_spell and is_trailed(all, combined))
+  claim (@pausing is :overtaking) == (is_in_spell and is_trailed(roster.feeds, combined))
   claim (@pausing is :capped) == (@floor > combined) and @floor == old @floor
-  claim if @pausing is :usual { are_paused_heard(all, combined) }
+  claim if @pausing is :usual { are_paused_heard(roster.feeds, combined) }
   claim every id: Id {
-    is_kept(all.get(id), (old all).get(id), combined, @pausing is :usual)
+    is_kept(roster.feeds.get(id), (old roster.feeds).get(id), combined, @pausing is :usual)
   }
 
-  claim stand_alike(all, old all, combined)
+  claim stand_alike(roster.feeds, old roster.feeds, combined) and roster.is_counted_by(combined)
 
   was_usual = @pausing is :usual
   is_overtaking = match max_wait {
     :released => true
     :off => false
     :nothing => @pausing is :overtaking
-      and (change is :nothing | :joined or @survey_unless_behind(all, combined) is none)
+      and (change is :nothing | :joined or @survey_unless_behind(roster.feeds, combined) is none)
   }
 
   @pausing = if is_overtaking { :overtaking } else if @floor > combined { :capped } else { :usual }
-  if not was_usual and @pausing is :usual { forget_paused_silences(edit all, tallies, combined) }
+  if not was_usual and @pausing is :usual { roster.forget_paused_silences(combined) }
 }
 
 // Returns none if an active feed is behind the combined watermark. A limit can overtake a feed
@@ -161,30 +141,6 @@ fn active_feed_at<Id: Key + Copy + Owned>(all: Map<Id, Feed>, watermark: Moment)
   }
 
   none
-}
-
-fn forget_paused_silences<Id: Key>(
-  edit all: Map<Id, Feed>,
-  tallies: Map<Id, Tally>,
-  combined: Moment,
-) {
-  proved require every id, feed in all { is_tally_of(tallies.get(id), feed, combined) }
-  claim every id: Id { is_kept(all.get(id), (old all).get(id), combined, true) }
-  claim stand_alike(all, old all, combined) and are_paused_heard(all, combined)
-
-  for id, edit feed in all {
-    spec was = feed
-    prove has_too_many(tallies, id, combined) == is_past_its_count(feed, combined)
-    if feed.has_reason_to_pause(combined, has_too_many(tallies, id, combined)) {
-      feed.forget_silence()
-    }
-
-    prove feed.is_kept(was, calls_for_pause(was, combined))
-  }
-
-  prove every id, was in old all {
-    all.get(id) is some(feed) and feed.is_kept(was, calls_for_pause(was, combined))
-  }
 }
 
 // Whether a floor is what the comment on that field says.

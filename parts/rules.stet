@@ -5,7 +5,6 @@ import ./basics { beginning_of_time, count_held }
 import ./feed { Feed }
 import ./front { Front }
 import ./survey { survey }
-import ./tally { Tally }
 
 // How far the feeds let the combined watermark go.
 pub spec fn allowed_by<Id: Key>(all: Map<Id, Feed>, past_newest: Moment) -> Moment {
@@ -85,16 +84,43 @@ pub proof fn pauses_nobody<Id: Key>(all: Map<Id, Feed>, from: Moment, to: Moment
   }
 }
 
-// Whether a feed has a Tally of its accepted items, or else has no `pause_above`.
-pub spec fn is_tally_of(found: Tally?, feed: Feed, combined: Moment) -> Bool {
-  tally = found else return feed.options.pause_above is none
-  feed.options.pause_above == tally.pause_above
-    and tally.times == feed.accepted
-    and tally.last_combined <= combined
-}
-
 // Whether a feed hasn't come or gone, and is just as it was, except that a pause ends its silence.
 pub spec fn is_kept(now: Feed?, before: Feed?, combined: Moment, may_pause: Bool) -> Bool {
   was = before else return now is none
   now is some(feed) and feed.is_kept(was, may_pause and calls_for_pause(was, combined))
+}
+
+// Whether every feed but one is just as it was, and none has come or gone.
+pub spec fn are_others_same<Id: Key>(all: Map<Id, Feed>, before: Map<Id, Feed>, id: Id) -> Bool {
+  every other: Id { other == id or identical(all.get(other), before.get(other)) }
+}
+
+// Whether a feed has been heard from, and has taken in an item's time.
+pub spec fn has_observed(sender: Feed, was: Feed, time: Moment, is_accepted: Bool) -> Bool {
+  // Its watermark rises to its newest item less its lag, and no further.
+  has_raised_watermark = match was.options.watermark {
+    :declared => sender.watermark == was.watermark
+    :fixed_lag(fixed) => sender.watermark == max(was.watermark, sender.newest - fixed)
+    :learned(learning) => sender.learner is some(learner)
+      and learner.learning == learning
+      and sender.watermark == max(was.watermark, sender.newest - learner.lag())
+  }
+
+  // The lag is learned from how far each item is behind its feed's newest.
+  has_learned = if was.learner is some(before) {
+    sender.learner is some(learner)
+      and learner.disorders == before.disorders + [max(was.newest - time, 0s)]
+  } else {
+    true
+  }
+
+  // Only an item that's accepted counts toward `pause_above`.
+  has_counted = sender.accepted == if is_accepted { was.accepted + [time] } else { was.accepted }
+
+  sender.activity is :heard
+    and sender.options == was.options
+    and sender.newest == max(was.newest, time)
+    and has_raised_watermark
+    and has_learned
+    and has_counted
 }

@@ -63,11 +63,6 @@ pub fn Tally.is_over(self, combined: Moment) -> Bool {
   @newest.size > @pause_above and not has_released(@newest, combined)
 }
 
-// Whether more than its `pause_above` of a feed's items are held.
-pub fn has_too_many<Id: Key>(tallies: Map<Id, Tally>, id: Id, combined: Moment) -> Bool {
-  not tallies.is_empty() and tallies.get(id) is some(tally) and tally.is_over(combined)
-}
-
 fn has_released(times: Heap<Moment>, combined: Moment) -> Bool {
   proved require is_heap(times.items(), is_earlier)
   claim result == any time in times.items() { time < combined }
