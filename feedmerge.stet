@@ -11,7 +11,7 @@
 pub module
 
 import ./parts/backlog
-import ./parts/basics
+import ./parts/basics { end_of_time }
 import ./parts/feed as feeds { Feed }
 import ./parts/front { Front }
 import ./parts/lag
@@ -28,9 +28,6 @@ part terms
 
 // The earliest Moment, which is where every watermark starts.
 pub const beginning_of_time: Moment = basics.beginning_of_time
-
-// The latest Moment. No watermark can pass it, so an item with this time could never be released.
-const end_of_time = Moment.epoch() + (1 << 59) * 1us
 
 claim every time: Moment { beginning_of_time <= time <= end_of_time }
 
@@ -278,7 +275,7 @@ pub fn Merger.leave(edit self, id: Id) fails Refusal {
 // that's too far ahead changes nothing, and may be pushed again later. One that's accepted
 // can set off `max_held`, which may release it at once.
 //
-// It's inline because a call would slow a merge by up to a fifth.
+// This and `declare` are inline for speed.
 pub inline fn Merger.push(edit self, id: Id, time: Moment, take value: T) -> Outcome<Id, T>
     fails Refusal {
   spec pushed = Item<Id, T> { feed: id, time, value: old value }
@@ -379,7 +376,7 @@ pub inline fn Merger.push(edit self, id: Id, time: Moment, take value: T) -> Out
 // Says that nothing more is expected from a feed before `watermark`. This works under any Policy,
 // so it's also a heartbeat. A feed's watermark never goes backward, so an earlier one is ignored.
 // It's believed whatever the feed's `max_jump`, so it can give a starting time or confirm a jump.
-pub fn Merger.declare(edit self, id: Id, watermark: Moment) fails Refusal {
+pub inline fn Merger.declare(edit self, id: Id, watermark: Moment) fails Refusal {
   claim if (old @roster.feeds).has(id) { succeeds } else { fails :unknown_feed }
   claim if (old @roster.feeds).get(id) is some(was) {
     @roster.feeds.get(id) is some(sender)
@@ -463,7 +460,6 @@ pub fn Merger.set_limits(edit self, limits: Limits) {
 
   @limiter.set(limits)
 
-  @pacer.advance(edit @watermark, @roster.feeds, @front.past_newest, :nothing)
   max_wait = @limiter.enforce_max_wait(edit @watermark, edit @backlog, @latest_tick)
   @limiter.enforce_max_held(edit @watermark, edit @backlog)
   @pacer.settle_pauses(edit @roster, @watermark, :nothing, max_wait)

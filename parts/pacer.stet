@@ -1,9 +1,12 @@
 // Keeps the combined watermark, and the pauses, in step with the feeds.
 //
-// A call that changes a merge finishes in three steps: `advance`, then any limit that the call can
-// set off, and then `settle_pauses`. It says what it did with a Change, and it's decided here what
-// that calls for. The steps aren't one method of Merger, since its claims would have to hold on
-// the way in. They're inline because they usually do nothing, and a call would slow every push.
+// A call finishes in three steps: `advance` if it has touched a feed, then any limit that it can
+// set off, and then `settle_pauses`. It says what it did with a Change, and what that calls for is
+// decided here. The steps aren't one method of Merger, since its claims would have to hold on the
+// way in.
+//
+// Usually there's nothing to do. So each step is an inline test, with the work in a function of its
+// own, which keeps a push small enough for its caller's loop to be optimized.
 
 import ./basics { beginning_of_time }
 import ./feed { Feed }
@@ -61,9 +64,17 @@ pub inline fn Pacer.advance(
     }
   }
 
+  // The other changes leave a feed that isn't ahead, so the combined watermark stays where it is.
   @floor = beginning_of_time
-  if change is :joined | :still_awaited { return }
+  if change is :nothing | :let_go { @follow_slowest(edit watermark, all, past_newest) }
+}
 
+fn Pacer.follow_slowest(
+  edit self,
+  edit watermark: Moment,
+  all: Map<Id, Feed>,
+  past_newest: Moment,
+) {
   found = @survey_unless_behind(all, watermark) else return
   lowest = found.lowest else {
     watermark = max(watermark, past_newest)
@@ -74,8 +85,7 @@ pub inline fn Pacer.advance(
   watermark = max(watermark, if found.has_idle { min(lowest, past_newest) } else { lowest })
 }
 
-// Works out which exception to pausing applies, if any. When one ends, the usual rules can pause a
-// feed whose silence was being timed. That's forgotten, so that it later has its whole timeout.
+// Works out which exception to pausing applies, if any.
 pub inline fn Pacer.settle_pauses(
   edit self,
   edit roster: Roster<Id>,
@@ -102,15 +112,34 @@ pub inline fn Pacer.settle_pauses(
 
   claim stand_alike(roster.feeds, old roster.feeds, combined) and roster.is_counted_by(combined)
 
+  is_unchanged = match @pausing {
+    :usual => @floor <= combined and max_wait is not :released
+    :capped => @floor > combined
+    :overtaking => change is :nothing | :joined and max_wait is not :off
+  }
+
+  if not is_unchanged { @revise_pausing(edit roster, combined, max_wait) }
+}
+
+fn Pacer.revise_pausing(
+  edit self,
+  edit roster: Roster<Id>,
+  combined: Moment,
+  max_wait: WaitEffect,
+) {
+  proved require roster.is_counted_by(combined)
+
   was_usual = @pausing is :usual
   is_overtaking = match max_wait {
     :released => true
     :off => false
-    :nothing => @pausing is :overtaking
-      and (change is :nothing | :joined or @survey_unless_behind(roster.feeds, combined) is none)
+    :nothing => @pausing is :overtaking and @survey_unless_behind(roster.feeds, combined) is none
   }
 
   @pausing = if is_overtaking { :overtaking } else if @floor > combined { :capped } else { :usual }
+
+  // When an exception ends, a feed can be paused while its silence is being timed. That's
+  // forgotten, so that it later has its whole timeout.
   if not was_usual and @pausing is :usual { roster.forget_paused_silences(combined) }
 }
 

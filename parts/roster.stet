@@ -27,13 +27,11 @@ table change_by_sender(was_ahead: Bool, is_ahead: Bool) -> Change {
 }
 
 // A feed's `max_jump` and its Tally are kept beside it for speed. Inside Feed, they made a pass
-// over 20,000 feeds about 15% slower, even with the Tally in a Box. The claims keep the maps in
-// step.
+// over 20,000 feeds about 15% slower, even with the Tally in a Box. A merge that doesn't use one
+// of the maps never looks there, since even a lookup in an empty Map would slow it.
 pub type Roster<Id: Key + Copy + Owned> {
   pub readonly feeds: Map<Id, Feed> = Map(),
   max_jumps: Map<Id, Span> = Map(),
-  // A merge with no `pause_above` doesn't look here, since even an empty Map's lookup would slow
-  // it.
   tallies: Map<Id, Tally> = Map(),
 }
   claim every id, feed in @feeds { @max_jumps.get(id) == feed.options.max_jump }
@@ -62,7 +60,7 @@ pub fn Roster.remove(edit self, id: Id) -> Bool {
 pub inline fn Roster.max_jump(self, id: Id) -> Span? {
   claim result == @feeds.get(id)?.options.max_jump
 
-  @max_jumps.get(id)
+  if @max_jumps.is_empty() { none } else { @max_jumps.get(id) }
 }
 
 // Notes an item that a feed sent, which is accepted unless it's late. Returns none if there's no
@@ -81,6 +79,7 @@ pub inline fn Roster.observe(edit self, id: Id, time: Moment, combined: Moment) 
   edit feed = @feeds.get(id) else return none
   was_ahead = feed.is_ahead_of(combined)
   feed.observe(time)
+  change = change_by_sender(was_ahead, feed.watermark > combined)
   if time >= combined {
     feed.accept(time)
     if not @tallies.is_empty() and edit @tallies.get(id) is some(tally) {
@@ -88,7 +87,7 @@ pub inline fn Roster.observe(edit self, id: Id, time: Moment, combined: Moment) 
     }
   }
 
-  change_by_sender(was_ahead, feed.is_ahead_of(combined))
+  change
 }
 
 // Raises a feed's watermark. Returns none if there's no such feed.
@@ -96,7 +95,7 @@ pub inline fn Roster.declare(edit self, id: Id, watermark: Moment, combined: Mom
   edit feed = @feeds.get(id) else return none
   was_ahead = feed.is_ahead_of(combined)
   feed.declare(watermark)
-  change_by_sender(was_ahead, feed.is_ahead_of(combined))
+  change_by_sender(was_ahead, feed.watermark > combined)
 }
 
 // Whether the usual rule pauses a feed. It's up to the Pacer whether that rule applies.

@@ -1,5 +1,6 @@
 // Finds how far the slowest active feed has got, by looking at every feed.
 
+import ./basics { end_of_time }
 import ./feed { Feed }
 import ./rules { has_idle }
 
@@ -17,14 +18,10 @@ pub fn survey<Id: Key>(all: Map<Id, Feed>) -> Survey {
 
   claim result.has_idle == has_idle(all)
 
-  var lowest: Moment? = none, found_idle = false
+  var lowest = end_of_time, idle_count = 0
   for _, feed in all {
-    if feed.is_active() {
-      lowest = min(lowest else feed.watermark, feed.watermark)
-    } else {
-      found_idle = true
-    }
+    if feed.is_active() { lowest = min(lowest, feed.watermark) } else { idle_count += 1 }
   }
 
-  Survey { lowest, has_idle: found_idle }
+  Survey { lowest: if idle_count < all.size { lowest } else { none }, has_idle: idle_count > 0 }
 }
