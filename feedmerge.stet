@@ -19,8 +19,8 @@ import ./parts/limiter { Limiter }
 import ./parts/pacer { Pacer, is_floor_of }
 import ./parts/roster { Roster }
 import ./parts/rules {
-  allowed_by, are_paused_heard, calls_for_pause, has_active, has_idle, is_awaited, is_kept,
-  is_raised_to, is_too_far, is_trailed, pauses_nobody,
+  allowed_by, are_paused_heard, calls_for_pause, has_active, has_idle, has_observed, is_awaited,
+  is_kept, is_raised_to, is_too_far, is_trailed, pauses_nobody,
 }
 import ./parts/survey { survey }
 
@@ -82,13 +82,6 @@ pub type Merger<Id: Key + Ordered + Copy + Owned, T: Owned> {
   latest_tick: MonotonicTime,
   limiter: Limiter,
 }
-  claim @roster.is_counted_by(@watermark)
-
-  // `past_newest` is just past the newest waiting item, unless that has been released already.
-  claim every entry in @waiting() { entry.item.time < @front.past_newest }
-  claim @front.past_newest <= @watermark
-    or any entry in @waiting() { entry.item.time + 1us == @front.past_newest }
-
   // The combined watermark never goes backward, and only moves past an active feed to release an
   // item that has waited too long, or that's one too many.
   claim every pub method {
@@ -98,21 +91,6 @@ pub type Merger<Id: Key + Ordered + Copy + Owned, T: Owned> {
           or @limiter.is_past_excess(@watermark, @backlog)
       }
   }
-
-  // No held item's wait has reached `max_wait`, and at most `max_held` items are held.
-  claim @limiter.is_none_overdue(@watermark, @backlog, @latest_tick)
-  claim not @limiter.is_too_many(@count_from(@watermark))
-
-  // The items that a call releases beyond those that the feeds allow are counted as forced.
-  claim every pub method {
-    @forced() - (old self).forced()
-      == @count_from(@unforced(old @watermark)) - @count_from(@watermark)
-  }
-
-  // Only `set_limits` changes the limits, and only that and `tick` start or forget a wait.
-  claim every pub method except [set_limits] { @limiter.limits == old @limiter.limits }
-  claim every pub method except [set_limits, tick] { @limiter.starts == old @limiter.starts }
-  claim @limiter.is_in_step(@backlog, @watermark, @latest_tick)
 
   // With no feed active, the combined watermark moves no further than just past an item that's
   // waiting.
@@ -135,8 +113,20 @@ pub type Merger<Id: Key + Ordered + Copy + Owned, T: Owned> {
   claim is_awaited(@roster.feeds, @watermark)
     or @front.past_newest <= @watermark and if has_active(@roster.feeds) { has_idle(@roster.feeds) }
 
-  claim is_floor_of(@pacer.floor, @roster.feeds, @watermark)
-  claim (@pacer.pausing is :capped) == (@pacer.floor > @watermark)
+  // No held item's wait has reached `max_wait`, and at most `max_held` items are held.
+  claim @limiter.is_none_overdue(@watermark, @backlog, @latest_tick)
+  claim not @limiter.is_too_many(@count_from(@watermark))
+
+  // The items that a call releases beyond those that the feeds allow are counted as forced.
+  claim every pub method {
+    @forced() - (old self).forced()
+      == @count_from(@unforced(old @watermark)) - @count_from(@watermark)
+  }
+
+  // Only `set_limits` changes the limits, and only that and `tick` start or forget a wait.
+  claim every pub method except [set_limits] { @limiter.limits == old @limiter.limits }
+  claim every pub method except [set_limits, tick] { @limiter.starts == old @limiter.starts }
+  claim @limiter.is_in_step(@backlog, @watermark, @latest_tick)
 
   // A spell of overtaking starts when `max_wait` releases an item, and lasts for just as long as an
   // active feed is behind and there's a `max_wait`.
@@ -151,14 +141,24 @@ pub type Merger<Id: Key + Ordered + Copy + Owned, T: Owned> {
           or not @limiter.is_none_overdue(@unforced(old @watermark), @backlog, @latest_tick)))
   }
 
+  // No silence is being timed for a paused feed, so it has its whole timeout when it resumes.
+  claim if @may_pause() { are_paused_heard(@roster.feeds, @watermark) }
+
   // No item is both late and too far ahead, since the watermarks don't outrun the front and a
   // standstill is never negative.
   claim @watermark <= @front.time() + 1us
   claim every _, feed in @roster.feeds { max(feed.watermark, feed.newest) <= @front.time() }
   claim if @front.still_since() is some(start) { start <= @latest_tick }
 
-  // No silence is being timed for a paused feed, so it has its whole timeout when it resumes.
-  claim if @may_pause() { are_paused_heard(@roster.feeds, @watermark) }
+  // `past_newest` is just past the newest waiting item, unless that has been released already.
+  claim every entry in @waiting() { entry.item.time < @front.past_newest }
+  claim @front.past_newest <= @watermark
+    or any entry in @waiting() { entry.item.time + 1us == @front.past_newest }
+
+  // The shortcuts that the Pacer and the Roster keep are right for this combined watermark.
+  claim is_floor_of(@pacer.floor, @roster.feeds, @watermark)
+  claim (@pacer.pausing is :capped) == (@pacer.floor > @watermark)
+  claim @roster.is_counted_by(@watermark)
 
   // Only `tick` sets a feed aside, or starts to time its silence.
   claim every pub method except [tick] {
@@ -281,6 +281,7 @@ pub inline fn Merger.push(edit self, id: Id, time: Moment, take value: T) -> Out
   spec pushed = Item<Id, T> { feed: id, time, value: old value }
   spec arrival = (old self).accepted_count()
 
+  // It's refused, or too far ahead, or late, or else accepted.
   claim if not (old @roster.feeds).has(id) {
     fails :unknown_feed
   } else if time == end_of_time {
@@ -291,59 +292,30 @@ pub inline fn Merger.push(edit self, id: Id, time: Moment, take value: T) -> Out
 
   claim if succeeds and (old @roster.feeds).get(id) is some(was) {
     (result is :too_far(_)) == is_too_far(time, was, old @front, old @latest_tick)
+      and (result is :late(_)) == (time < old @watermark)
   }
 
-  // An item that's too far ahead leaves no trace.
-  claim if succeeds and result is :too_far(returned) {
-    identical(returned, pushed) and identical(self, old self)
+  // An item that's handed back is unchanged, and one that's too far ahead leaves no trace.
+  claim if succeeds and result is :late(returned) | :too_far(returned) {
+    identical(returned, pushed)
   }
 
-  claim if succeeds and result is :accepted {
-    is_raised_to(time, @front, old @front)
-  } else {
-    @front == old @front
-  }
+  claim if succeeds and result is :too_far(_) { identical(self, old self) }
 
-  claim if succeeds and result is not :too_far(_) {
-    @roster.feeds.get(id) is some(sender) and sender.activity is :heard
-  }
-
-  claim if succeeds { (result is :late(_)) == (time < old @watermark) }
-  claim if succeeds and result is :late(returned) { identical(returned, pushed) }
+  // Only an item that's accepted joins the waiting ones, or moves the front.
   claim if succeeds and result is :accepted {
     is_permutation(@waiting(), (old self).waiting() + [Entry { item: pushed, arrival }])
       and @accepted_count() == arrival + 1
+      and is_raised_to(time, @front, old @front)
   } else {
-    is_permutation(@waiting(), (old self).waiting()) and @accepted_count() == arrival
+    is_permutation(@waiting(), (old self).waiting())
+      and @accepted_count() == arrival
+      and @front == old @front
   }
 
-  // The sender's watermark rises to its newest item less its lag, and no further.
+  // The sender takes in the item's time, and the other feeds are left alone.
   claim if succeeds and result is not :too_far(_) and (old @roster.feeds).get(id) is some(was) {
-    @roster.feeds.get(id) is some(sender)
-      and sender.newest == max(was.newest, time)
-      and match was.options.watermark {
-        :declared => sender.watermark == was.watermark
-        :fixed_lag(fixed) => sender.watermark == max(was.watermark, sender.newest - fixed)
-        :learned(learning) => sender.learner is some(learner)
-          and learner.learning == learning
-          and sender.watermark == max(was.watermark, sender.newest - learner.lag())
-      }
-  }
-
-  // The lag is learned from how far each item is behind its feed's newest.
-  claim if succeeds
-      and result is not :too_far(_)
-      and (old @roster.feeds).get(id) is some(was)
-      and was.learner is some(before) {
-    @roster.feeds.get(id) is some(sender)
-      and sender.learner is some(learner)
-      and learner.disorders == before.disorders + [max(was.newest - time, 0s)]
-  }
-
-  // Only an item that's accepted counts toward `pause_above`.
-  claim if succeeds and (old @roster.feeds).get(id) is some(was) {
-    @roster.feeds.get(id) is some(sender)
-      and sender.accepted == if result is :accepted { was.accepted + [time] } else { was.accepted }
+    @roster.feeds.get(id) is some(sender) and has_observed(sender, was, time, result is :accepted)
   }
 
   claim @are_others_kept(id, old @roster.feeds)
@@ -367,7 +339,15 @@ pub inline fn Merger.push(edit self, id: Id, time: Moment, take value: T) -> Out
   }
 
   @pacer.advance(edit @watermark, @roster.feeds, @front.past_newest, change)
+
+  // This is where the feeds alone take it, and the new item has no wait for `max_wait` to act on.
+  prove @watermark == max(old @watermark, allowed_by(@roster.feeds, @front.past_newest))
+  prove @limiter.is_in_step(@backlog, @watermark, @latest_tick)
+  prove @limiter.is_none_overdue(@watermark, @backlog, @latest_tick)
   @limiter.enforce_max_held(edit @watermark, edit @backlog)
+
+  // The limit has only put the same items in another order.
+  prove every entry in @backlog.entries() { entry.item.time < @front.past_newest }
   proof pauses_nobody(@roster.feeds, old @watermark, @watermark)
   @pacer.settle_pauses(edit @roster, @watermark, change)
   outcome
@@ -445,8 +425,19 @@ pub fn Merger.tick(edit self, now: MonotonicTime) {
 
   @pacer.advance(edit @watermark, @roster.feeds, @front.past_newest, :let_go)
   max_wait = @limiter.tick(edit @watermark, edit @backlog, @front.past_newest, now)
+
+  // No more items are held than before, so `max_held` has nothing to do.
+  prove @backlog.count_from(old @watermark) == (old @backlog).count_from(old @watermark)
+  prove @backlog.count_from(@watermark) <= @backlog.count_from(old @watermark)
   proof pauses_nobody(@roster.feeds, old @watermark, @watermark)
   @pacer.settle_pauses(edit @roster, @watermark, :let_go, max_wait)
+
+  // The Pacer's word on pausing is the rule's, both before the call and after it.
+  prove if has_active(old @roster.feeds) {
+    (old self).may_pause() == (old @pacer.pausing is :usual)
+  }
+
+  prove if has_active(@roster.feeds) { @may_pause() == (@pacer.pausing is :usual) }
 }
 
 // Replaces both limits, which take effect at once. Loosening one takes nothing back. Changing

@@ -28,6 +28,9 @@ pub fn Front.accept(edit self, time: Moment) { @past_newest = max(@past_newest, 
 pub fn Front.declare(edit self, time: Moment) { @latest_declared = max(@latest_declared, time) }
 
 pub fn Front.tick(edit self, now: MonotonicTime) {
+  claim @time() == (old self).time() and @still_since() == ((old self).still_since() else now)
+  claim @past_newest == old @past_newest
+
   @found_since = @still_since() else now
   @found_at = @time()
 }

@@ -20,6 +20,10 @@ pub fn survey<Id: Key>(all: Map<Id, Feed>) -> Survey {
 
   var lowest = end_of_time, idle_count = 0
   for _, feed in all {
+    // Either every feed so far was idle, or `lowest` is an active one's watermark.
+    invariant idle_count + _rest.size() == all.size and lowest == end_of_time
+      or any _, found in all { found.is_active() and found.watermark == lowest }
+
     if feed.is_active() { lowest = min(lowest, feed.watermark) } else { idle_count += 1 }
   }
 
