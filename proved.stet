@@ -1,5 +1,7 @@
 // Laws about whole runs of a merge. This file is only here for its proofs, and the package's users
 // can't import it.
+//
+// Each law is a `pub fn` that makes real calls, and its claims say what must come of them.
 
 import ./feedmerge { Item, Limits, Merger, Options, Status, beginning_of_time }
 import ./parts/basics { count_held }
@@ -12,6 +14,22 @@ pub type Step =
   | tick(MonotonicTime)
   | set_limits(Limits)
   | next
+
+// Makes the call that a step stands for, and ignores its answer. It's inline, with no claims of its
+// own, so that each law's proof sees the claims of that call.
+inline fn call(edit merger: Merger<Int, Int>, step: Step) {
+  match step {
+    :join(id, options) => merger.join(id, options)
+    :leave(id) => merger.leave(id)
+    :push(id, time) => _ = merger.push(id, time, 0)
+    :declare(id, time) => merger.declare(id, time)
+    :tick(now) => merger.tick(now)
+    :set_limits(limits) => merger.set_limits(limits)
+    :next => _ = merger.next()
+  }
+}
+
+// The first law is about the items, which mustn't be lost, repeated or out of order.
 
 // The accepted items have the values 0, 1, 2 and so on, so that a law can tell them apart.
 pub data Run { merger: Merger<Int, Int>, accepted: Int, taken: List<Item<Int, Int>> }
@@ -39,15 +57,18 @@ fn take_step(edit state: Run, step: Step) {
   claim is_sound(state)
 
   match step {
-    :join(id, options) => state.merger.join(id, options)
-    :leave(id) => state.merger.leave(id)
     :push(id, time) => if state.merger.push(id, time, state.accepted) is :accepted {
       state.accepted += 1
     }
-    :declare(id, time) => state.merger.declare(id, time)
-    :tick(now) => state.merger.tick(now)
-    :set_limits(limits) => state.merger.set_limits(limits)
     :next => if state.merger.next() is some(item) { state.taken.push(item) }
+    else => {
+      call(edit state.merger, step)
+
+      // No other call touches the items.
+      prove is_permutation(state.merger.waiting(), (old state).merger.waiting())
+      prove state.merger.accepted_count() == (old state).merger.accepted_count()
+      prove state.merger.watermark >= (old state).merger.watermark
+    }
   }
 }
 
@@ -79,8 +100,9 @@ spec fn is_sound(state: Run) -> Bool {
     }
 }
 
-// The laws below are about harm to a feed. They judge the merger by a log that its caller could
-// keep, and don't take its word for what was sent, or when.
+// The next law is about harm to a feed. It judges the merger by a log that its caller could keep,
+// of what was sent and when. It takes the merger's word for one thing that a caller can't see,
+// which is whether an exception to pausing applies. Merger's own claims say exactly when one does.
 
 // What one feed has done since it joined.
 pub data History {
@@ -130,8 +152,8 @@ pub fn watch(watched: Int, steps: [Step]) -> Watch {
   var state = Watch { merger: Merger.new() }
   for step in steps {
     // The laws follow from this, which each step preserves.
-    invariant is_within_reach(state) and matches_history(state, watched) and not state.has_misjudged
-    invariant has_noted_pause(state, watched)
+    invariant matches_log(state, watched) and has_noted_pause(state, watched)
+    invariant not state.has_misjudged
 
     watch_step(edit state, watched, step) catch _ {}
     note_pause(edit state, watched)
@@ -141,12 +163,10 @@ pub fn watch(watched: Int, steps: [Step]) -> Watch {
 }
 
 fn watch_step(edit state: Watch, watched: Int, step: Step) {
-  proved require is_within_reach(state) and matches_history(state, watched)
-  proved require has_noted_pause(state, watched)
-  claim is_within_reach(state)
-  claim matches_history(state, watched)
-  claim state.has_misjudged == (old state).has_misjudged
+  proved require matches_log(state, watched) and has_noted_pause(state, watched)
+  claim matches_log(state, watched) and state.has_misjudged == (old state).has_misjudged
 
+  // Each call is made beside its entry in the log. The proof is lost if `call` makes it beforehand.
   match step {
     :join(id, options) => {
       state.merger.join(id, options)
@@ -156,45 +176,60 @@ fn watch_step(edit state: Watch, watched: Int, step: Step) {
       state.merger.leave(id)
       if id == watched { state.history = none }
     }
-    :push(id, time) => {
-      outcome = state.merger.push(id, time, 0)
-      is_believed = outcome is not :too_far(_)
-      if id == watched and is_believed != state.allows(time) { state.has_misjudged = true }
-      if outcome is :accepted {
-        state.furthest = max(state.furthest, time + 1us)
-        state.note(time)
-      }
+    :push(id, time) => watch_push(edit state, watched, id, time)
+    :declare(id, time) => watch_declaration(edit state, watched, id, time)
+    :tick(now) => watch_tick(edit state, watched, now)
+    :set_limits(_) | :next => call(edit state.merger, step)
+  }
+}
 
-      prove matches_front(state)
-      if id == watched and is_believed and edit state.history is some(history) {
-        history.newest = max(history.newest, time)
-        if outcome is :accepted { history.accepted.push(time) }
-        history.silent_from = none
-      }
-    }
-    :declare(id, time) => {
-      state.merger.declare(id, time)
-      state.furthest = max(state.furthest, time)
-      state.note(time)
-      prove matches_front(state)
-      if id == watched and edit state.history is some(history) {
-        history.declared = max(history.declared, time)
-        history.silent_from = none
-      }
-    }
-    :tick(now) => {
-      if now >= state.clock and edit state.history is some(history) {
-        is_paused = state.merger.is_paused(watched)
-        history.silent_from = if is_paused { none } else { history.silent_from else now }
-      }
+fn watch_push(edit state: Watch, watched: Int, id: Int, time: Moment) {
+  proved require matches_log(state, watched) and has_noted_pause(state, watched)
+  claim matches_log(state, watched) and state.has_misjudged == (old state).has_misjudged
 
-      if now >= state.clock { state.still_from = state.still_from else now }
-      state.merger.tick(now)
-      state.clock = max(state.clock, now)
-      prove matches_front(state)
-    }
-    :set_limits(limits) => state.merger.set_limits(limits)
-    :next => _ = state.merger.next()
+  outcome = state.merger.push(id, time, 0)
+  is_believed = outcome is not :too_far(_)
+  if id == watched and is_believed != state.allows(time) { state.has_misjudged = true }
+  if outcome is :accepted {
+    state.furthest = max(state.furthest, time + 1us)
+    state.raise_front(time)
+  }
+
+  prove matches_front(state)
+  if id == watched and is_believed and edit state.history is some(history) {
+    history.newest = max(history.newest, time)
+    if outcome is :accepted { history.accepted.push(time) }
+    history.silent_from = none
+  }
+}
+
+fn watch_declaration(edit state: Watch, watched: Int, id: Int, time: Moment) {
+  proved require matches_log(state, watched) and has_noted_pause(state, watched)
+  claim matches_log(state, watched) and state.has_misjudged == (old state).has_misjudged
+
+  state.merger.declare(id, time)
+  state.furthest = max(state.furthest, time)
+  state.raise_front(time)
+  prove matches_front(state)
+  if id == watched and edit state.history is some(history) {
+    history.declared = max(history.declared, time)
+    history.silent_from = none
+  }
+}
+
+fn watch_tick(edit state: Watch, watched: Int, now: MonotonicTime) {
+  proved require matches_log(state, watched) and has_noted_pause(state, watched)
+  claim matches_log(state, watched) and state.has_misjudged == (old state).has_misjudged
+
+  was_paused = state.merger.is_paused(watched)
+  state.merger.tick(now)
+  prove is_within_reach(state)
+  if now < state.clock { return }
+  state.clock = now
+  state.still_from = state.still_from else now
+  prove matches_front(state)
+  if edit state.history is some(history) {
+    history.silent_from = if was_paused { none } else { history.silent_from else now }
   }
 }
 
@@ -209,8 +244,7 @@ fn note_pause(edit state: Watch, watched: Int) {
   }
 }
 
-// Logs a time that was accepted or declared.
-fn Watch.note(edit self, time: Moment) {
+fn Watch.raise_front(edit self, time: Moment) {
   if time > @front { @still_from = none }
   @front = max(@front, time)
 }
@@ -272,7 +306,11 @@ spec fn should_be_idle(history: History, clock: MonotonicTime) -> Bool {
   has_timed_out(history, clock) and history.silent_from != clock
 }
 
-// These three hold between one step and the next.
+// Whether the merger agrees with the log, as it does between one step and the next.
+spec fn matches_log(state: Watch, watched: Int) -> Bool {
+  is_within_reach(state) and matches_history(state, watched)
+}
+
 spec fn is_within_reach(state: Watch) -> Bool {
   state.merger.watermark <= state.furthest
     and (every entry in state.merger.waiting() { entry.item.time < state.furthest })
@@ -297,6 +335,7 @@ spec fn matches_history(state: Watch, watched: Int) -> Bool {
     }
 }
 
+// Whether the log is timing no silence for a feed that's paused.
 spec fn has_noted_pause(state: Watch, watched: Int) -> Bool {
   if state.history is some(history)
       and state.merger.members().get(watched) is some(feed)
@@ -347,20 +386,8 @@ pub fn can_be_confirmed(edit merger: Merger<Int, Int>, witness: Int, item: Item<
 
 // The laws below are about the harm of waiting without end, and of limits that cut in too soon.
 
-// Makes any call but `set_limits`.
-fn call(edit merger: Merger<Int, Int>, step: Step) {
-  match step {
-    :join(id, options) => merger.join(id, options)
-    :leave(id) => merger.leave(id)
-    :push(id, time) => _ = merger.push(id, time, 0)
-    :declare(id, time) => merger.declare(id, time)
-    :tick(now) => merger.tick(now)
-    :set_limits(_) => {}
-    :next => _ = merger.next()
-  }
-}
-
-// Whatever the feeds do, an item is released once the clock is `max_wait` past its first tick.
+// Whatever the feeds do, an item is released once the clock is `max_wait` past its first tick, if
+// the limits are left alone.
 pub fn gets_out(
   edit merger: Merger<Int, Int>,
   item: Item<Int, Int>,
@@ -374,19 +401,30 @@ pub fn gets_out(
 
   spec arrival = merger.accepted_count()
   if merger.push(item.feed, item.time, item.value) is :too_far(_) { return true }
+
+  // The item is late, or it's waiting and has no wait yet, so the tick starts one.
+  prove merger.wait_starts().size <= arrival
+  prove item.time < merger.watermark
+    or any entry in merger.waiting() { entry.item.time == item.time and entry.arrival == arrival }
+
   merger.tick(first)
   for step in steps {
     invariant is_out_or_timed(merger, item.time, arrival, first)
+    invariant merger.limits() == (old merger).limits()
 
-    timed_call(edit merger, step, item.time, proof_only(arrival), first) catch _ {}
+    if step is :set_limits(_) { continue }
+    call(edit merger, step) catch _ {}
   }
 
   merger.tick(last)
+
   prove is_out_or_timed(merger, item.time, arrival, first)
   proof is_out_in_time(merger, item.time, arrival, first)
   item.time < merger.watermark
 }
 
+// An item whose wait has reached `max_wait` can't still be held. This is a lemma because the prover
+// doesn't find it among all that's known at the end of `gets_out`.
 proof fn is_out_in_time(
   merger: Merger<Int, Int>,
   time: Moment,
@@ -396,19 +434,6 @@ proof fn is_out_in_time(
   require is_out_or_timed(merger, time, arrival, first)
   require merger.limits().max_wait is some(max_wait) and merger.clock() - first >= max_wait
   claim time < merger.watermark
-}
-
-fn timed_call(
-  edit merger: Merger<Int, Int>,
-  step: Step,
-  time: Moment,
-  arrival: ProofOnly<Int>,
-  first: MonotonicTime,
-) {
-  proved require is_out_or_timed(merger, time, arrival, first)
-  claim is_out_or_timed(merger, time, arrival, first) and merger.limits() == (old merger).limits()
-
-  call(edit merger, step)
 }
 
 // Whether an item has been released, or is still there with the wait that it started at `first`.
@@ -423,7 +448,8 @@ spec fn is_out_or_timed(
       and any entry in merger.waiting() { entry.item.time == time and entry.arrival == arrival }
 }
 
-// Nothing is forced out of a run that's shorter than `max_wait`, and has at most `max_held` calls.
+// Nothing is forced out of a run that's shorter than `max_wait`, and has at most `max_held` calls,
+// if the limits are left alone.
 pub fn stays_within(limits: Limits, from: MonotonicTime, to: MonotonicTime, steps: [Step]) -> Int {
   proved require from <= to and every step in steps {
     if step is :tick(now) { from <= now <= to }
@@ -439,6 +465,7 @@ pub fn stays_within(limits: Limits, from: MonotonicTime, to: MonotonicTime, step
     invariant merger.limits() == limits and merger.forced() == 0 and merger.waiting().size <= done
     invariant merger.clock() <= to and every start in merger.wait_starts() { from <= start }
 
+    if step is :set_limits(_) { continue }
     call(edit merger, step) catch _ {}
   }
 
@@ -464,13 +491,8 @@ pub fn keeps_reading(
   for step in steps {
     invariant merger.is_overtaking()
 
-    if step is :set_limits(limits) {
-      if limits.max_wait is none { return true }
-      merger.set_limits(limits)
-    } else {
-      call(edit merger, step) catch _ {}
-    }
-
+    if step is :set_limits(limits) and limits.max_wait is none { return true }
+    call(edit merger, step) catch _ {}
     if not is_behind(merger, stuck) { return true }
   }
 
@@ -492,7 +514,9 @@ pub fn stays_free(edit merger: Merger<Int, Int>, watched: Int, step: Step) -> Bo
     result or not (old merger).may_pause() and merger.may_pause()
   }
 
-  if step is :set_limits(limits) { merger.set_limits(limits) } else { call(edit merger, step) }
+  call(edit merger, step)
+
+  // The combined watermark doesn't go back, so no more of its items are held than before.
   prove if (old merger).members().get(watched) is some(was) {
     count_held(was.accepted, merger.watermark) <= count_held(was.accepted, (old merger).watermark)
   }
