@@ -1,31 +1,11 @@
-import feedmerge { Limits, Merger, Options, Policy, State }
+import feedmerge { Limits, Merger, Options, Policy }
 import random
-import sim
-import tasks
-import ./helpers { at, clock, drain, merger_of, send }
-
-const counted = Options { watermark: :fixed_lag(0s), pause_above: 2 }
-
-// With the default options, b holds everything up.
-fn held_up(a: Options = counted) -> Merger<Text, Text> {
-  var merger = merger_of(["b"])
-  merger.join("a", a)
-  merger
-}
-
-fn send_all(edit merger: Merger<Text, Text>, id: Str, times: [Int]) {
-  for seconds in times { send(edit merger, id, seconds) }
-}
-
-// Also checks that `is_paused` agrees with `status`.
-fn state_of(merger: Merger<Text, Text>, id: Str) -> State? {
-  state = merger.status(id)?.state
-  expect merger.is_paused(id) == (state == :paused)
-  state
+import ./helpers {
+  at, clock, drain, held_up, merger_of, pausing_above, send, send_all, state_of, tick_at,
 }
 
 test "a feed is paused while too many of its items are held, whether or not the rest are taken" {
-  var merger = held_up()
+  var merger = held_up(pausing_above(2))
   send_all(edit merger, "a", [10, 11])
   expect state_of(merger, "a") == :running
   send(edit merger, "a", 12)
@@ -38,14 +18,14 @@ test "a feed is paused while too many of its items are held, whether or not the 
 }
 
 test "another feed's items don't count" {
-  var merger = held_up()
+  var merger = held_up(pausing_above(2))
   send_all(edit merger, "b", [1, 2, 3, 4, 5])
   send_all(edit merger, "a", [10, 11])
   expect state_of(merger, "a") == :running and state_of(merger, "b") == :running
 }
 
 test "items that are handed back don't count" {
-  var merger = held_up(Options { ..counted, max_jump: 60s })
+  var merger = held_up(Options { ..pausing_above(2), max_jump: 60s })
   send_all(edit merger, "a", [10, 11])
   merger.declare("b", at(10))
   expect merger.push("a", at(5), "") is :late(_)
@@ -56,7 +36,7 @@ test "items that are handed back don't count" {
 }
 
 test "a feed with a max_lead too resumes when neither gives a reason" {
-  var merger = held_up(Options { ..counted, max_lead: 5s })
+  var merger = held_up(Options { ..pausing_above(2), max_lead: 5s })
   merger.declare("b", at(10))
   send_all(edit merger, "a", [11, 12, 20])
   expect state_of(merger, "a") == :paused
@@ -71,7 +51,7 @@ test "a feed with a max_lead too resumes when neither gives a reason" {
 }
 
 test "a limit that releases a feed's items resumes it" {
-  var merger = held_up()
+  var merger = held_up(pausing_above(2))
   send_all(edit merger, "a", [10, 11, 12])
   expect state_of(merger, "a") == :paused
   merger.set_limits(Limits { max_held: 2 })
@@ -79,10 +59,10 @@ test "a limit that releases a feed's items resumes it" {
 }
 
 test "a feed that joins again starts from zero" {
-  var merger = held_up()
+  var merger = held_up(pausing_above(2))
   send_all(edit merger, "a", [10, 11, 12])
   merger.leave("a")
-  merger.join("a", counted)
+  merger.join("a", pausing_above(2))
   send_all(edit merger, "a", [20, 21])
   expect state_of(merger, "a") == :running
   send(edit merger, "a", 22)
@@ -94,7 +74,7 @@ test "a feed that joins again starts from zero" {
 }
 
 test "a feed that joins again without the option isn't paused" {
-  var merger = held_up()
+  var merger = held_up(pausing_above(2))
   merger.leave("a")
   merger.join("a", Options { watermark: :fixed_lag(0s) })
   send_all(edit merger, "a", [10, 11, 12])
@@ -102,7 +82,7 @@ test "a feed that joins again without the option isn't paused" {
 }
 
 test "with a pause_above of 0, one held item pauses a feed" {
-  var merger = held_up(Options { ..counted, pause_above: 0 })
+  var merger = held_up(pausing_above(0))
   send(edit merger, "a", 10)
   expect state_of(merger, "a") == :paused
   merger.declare("a", at(20))
@@ -113,19 +93,20 @@ test "with a pause_above of 0, one held item pauses a feed" {
 }
 
 test "a feed that's paused for its items isn't set aside, and then has its whole timeout" {
-  var merger = held_up(Options { ..counted, idle_after: 10s })
+  var merger = held_up(Options { ..pausing_above(2), idle_after: 10s })
   send_all(edit merger, "a", [10, 11, 12])
-  for seconds in [0, 1000] { merger.tick(clock(seconds)) }
+  tick_at(edit merger, [0, 1000])
   expect state_of(merger, "a") == :paused
   merger.declare("b", at(11))
-  for seconds in [2000, 2009] { merger.tick(clock(seconds)) }
+  tick_at(edit merger, [2000, 2009])
   expect state_of(merger, "a") == :running
   merger.tick(clock(2010))
   expect state_of(merger, "a") == :idle
 }
 
 test "the holdup isn't paused, since only it can release its items" {
-  var merger = held_up(Options { ..counted, watermark: each(Policy.declared, :fixed_lag(5s)) })
+  var merger =
+    held_up(Options { ..pausing_above(2), watermark: each(Policy.declared, :fixed_lag(5s)) })
   merger.declare("b", at(20))
   send_all(edit merger, "a", [10, 11, 12])
   expect merger.holdup() == "a" and state_of(merger, "a") == :running
@@ -137,7 +118,8 @@ test "the holdup isn't paused, since only it can release its items" {
 }
 
 test "a straggler that keeps waking up doesn't stop a dead feed from being set aside" {
-  var merger = merger_of(["a"], Options { ..counted, watermark: :fixed_lag(5s), idle_after: 30s })
+  var merger =
+    merger_of(["a"], Options { ..pausing_above(2), watermark: :fixed_lag(5s), idle_after: 30s })
   send_all(edit merger, "a", [10, 11, 12])
   merger.join("straggler", Options { idle_after: 10s })
   for seconds in 0..=30 {
@@ -152,7 +134,7 @@ test "a straggler that keeps waking up doesn't stop a dead feed from being set a
 test "an idle feed isn't paused, until it wakes up ahead" {
   var merger = held_up(Options { pause_above: 2, idle_after: 10s })
   send_all(edit merger, "a", [10, 11, 12])
-  for seconds in [0, 10] { merger.tick(clock(seconds)) }
+  tick_at(edit merger, [0, 10])
   expect state_of(merger, "a") == :idle
   merger.declare("a", at(12))
   expect state_of(merger, "a") == :paused
@@ -160,7 +142,7 @@ test "an idle feed isn't paused, until it wakes up ahead" {
 
 // a has 3,000 items ready, from 10 seconds, and b's link is 20 seconds slow.
 test "a reader that obeys the pause gets through a burst with few items held, and none late" {
-  var merger = held_up(Options { ..counted, max_lead: 5m, pause_above: 1000 })
+  var merger = held_up(Options { ..pausing_above(1000), max_lead: 5m })
   var sent = 0, taken = 0, most_held = 0
   for now in 0..=31 {
     if now >= 20 { merger.declare("b", at(now - 20)) }
@@ -193,15 +175,4 @@ test "a reader that obeys the pauses reads every feed to its end" (seed: u64) {
   }
 
   for _ in 0..120 { expect merger.next() is not none }
-}
-
-fn with_pause_above(count: Int) -> Options { Options { pause_above: count } }
-
-test "a negative pause_above panics, and any other is allowed" {
-  sim.allow_panics(1)
-  for count in [0, Int.max_value()] {
-    expect tasks.isolated(() => with_pause_above(count)) succeeds
-  }
-
-  expect tasks.isolated(() => with_pause_above(-1)) fails tasks.StopReport { .. }
 }

@@ -1,7 +1,7 @@
 // A feed that has declared far ahead, as in "closed until Monday", beside one that falls idle.
 
 import feedmerge { Merger, Options, beginning_of_time }
-import ./helpers { at, clock, drain, merger_of, send }
+import ./helpers { at, clock, drain, just_past, merger_of, send, state_of, tick_at }
 
 const monday = 200_000
 
@@ -12,15 +12,15 @@ fn closed() -> Merger<Text, Text> {
   merger.join("b", Options { idle_after: 30s, max_lead: 300s })
   send(edit merger, "a", 10)
   merger.declare("b", at(monday))
-  for seconds in [0, 30] { merger.tick(clock(seconds)) }
+  tick_at(edit merger, [0, 30])
   merger
 }
 
 test "a declaration far ahead doesn't make an idle feed's next item late" {
   var merger = closed()
-  expect merger.status("a")?.state == :idle and drain(edit merger) == "a10"
-  expect merger.watermark == at(10) + 1us
-  expect merger.status("b")?.state == :running and merger.holdup() == "b"
+  expect state_of(merger, "a") == :idle and drain(edit merger) == "a10"
+  expect merger.watermark == just_past(10)
+  expect state_of(merger, "b") == :running and merger.holdup() == "b"
   send(edit merger, "a", 41)
   expect merger.watermark == at(41) and merger.holdup() == "a" and merger.is_paused("b")
 }
@@ -29,13 +29,13 @@ test "a feed that's paused by another's waking has its whole timeout when it res
   var merger = closed()
   merger.tick(clock(40))
   send(edit merger, "a", 41)
-  for seconds in [50, 80] { merger.tick(clock(seconds)) }
-  expect merger.status("a")?.state == :idle and merger.status("b")?.state == :running
-  expect merger.watermark == at(41) + 1us
-  for seconds in [90, 119] { merger.tick(clock(seconds)) }
-  expect merger.status("b")?.state == :running
+  tick_at(edit merger, [50, 80])
+  expect state_of(merger, "a") == :idle and state_of(merger, "b") == :running
+  expect merger.watermark == just_past(41)
+  tick_at(edit merger, [90, 119])
+  expect state_of(merger, "b") == :running
   merger.tick(clock(120))
-  expect merger.status("b")?.state == :idle and merger.watermark == at(41) + 1us
+  expect state_of(merger, "b") == :idle and merger.watermark == just_past(41)
 }
 
 test "so has one that's paused by a join, though no tick finds it paused" {
@@ -44,16 +44,16 @@ test "so has one that's paused by a join, though no tick finds it paused" {
   merger.join("c")
   expect merger.is_paused("b")
   merger.leave("c")
-  for seconds in [70, 99] { merger.tick(clock(seconds)) }
-  expect merger.status("b")?.state == :running
+  tick_at(edit merger, [70, 99])
+  expect state_of(merger, "b") == :running
   merger.tick(clock(100))
-  expect merger.status("b")?.state == :idle
+  expect state_of(merger, "b") == :idle
 }
 
 test "an item that's accepted lets the combined watermark follow, as far as the active feeds allow" {
   var merger = closed()
   send(edit merger, "b", 20)
-  expect merger.watermark == at(20) + 1us and drain(edit merger) == "a10 b20"
+  expect merger.watermark == just_past(20) and drain(edit merger) == "a10 b20"
   send(edit merger, "b", monday + 5)
   expect merger.watermark == at(monday)
   expect merger.push("a", at(41), "") is :late(_)
@@ -69,8 +69,8 @@ test "while a feed is idle, declarations alone don't move the combined watermark
   var merger = merger_of(["b"])
   merger.join("a", Options { idle_after: 30s })
   merger.declare("b", at(100))
-  for seconds in [0, 30] { merger.tick(clock(seconds)) }
-  expect merger.status("a")?.state == :idle and merger.watermark == beginning_of_time
+  tick_at(edit merger, [0, 30])
+  expect state_of(merger, "a") == :idle and merger.watermark == beginning_of_time
   merger.declare("a", at(50))
   expect merger.watermark == at(50)
 }
@@ -80,13 +80,13 @@ test "the combined watermark stays at the newest item until the last idle feed w
   merger.join("c")
   send(edit merger, "c", 10)
   merger.declare("c", at(500))
-  for seconds in [0, 30] { merger.tick(clock(seconds)) }
-  for id in ["a", "b"] { expect merger.status(id)?.state == :idle }
-  expect merger.watermark == at(10) + 1us
+  tick_at(edit merger, [0, 30])
+  for id in ["a", "b"] { expect state_of(merger, id) == :idle }
+  expect merger.watermark == just_past(10)
 
   merger.declare("a", at(400))
-  expect merger.status("a")?.state == :running and merger.holdup() == "a"
-  expect merger.watermark == at(10) + 1us
+  expect state_of(merger, "a") == :running and merger.holdup() == "a"
+  expect merger.watermark == just_past(10)
   merger.leave("b")
   expect merger.watermark == at(400)
 }

@@ -1,11 +1,10 @@
 // Lags, leads, jumps and timeouts at the ends of the range of times, where sums are clamped.
 
 import feedmerge { Learning, Options, beginning_of_time }
-import ./helpers { drain, merger_of }
+import ./helpers { drain, last_moment, longest, merger_of }
 
-const longest = Duration.from_seconds(Int.max_value())
 const first = beginning_of_time
-const last = first + longest
+const last = last_moment
 
 test "a lag that reaches back before the first Moment promises nothing" {
   var merger = merger_of(["a"], Options { watermark: :fixed_lag(5s) })

@@ -1,12 +1,14 @@
 import feedmerge { Options }
-import ./helpers { at, clock, drain, merger_of, send }
+import ./helpers {
+  at, clock, drain, just_past, last_moment, merger_of, send, send_all, state_of, tick_at,
+}
 
 const options = Options { watermark: :fixed_lag(0s), idle_after: 10s }
 
 test "a silent feed is set aside when its time is up, and no sooner" {
   var merger = merger_of(["a", "b"], options)
   merger.tick(clock(0))
-  for seconds in [1, 2] { send(edit merger, "a", seconds) }
+  send_all(edit merger, "a", [1, 2])
   merger.tick(clock(10) - 1us)
   expect drain(edit merger) == "" and merger.holdup() == "b"
   merger.tick(clock(10))
@@ -30,7 +32,7 @@ test "a heartbeat or a late item starts the timeout again" {
     expect merger.push("a", at(1), "") is :late(_)
   }
 
-  for seconds in [10, 19] { merger.tick(clock(seconds)) }
+  tick_at(edit merger, [10, 19])
   expect merger.holdup() == "a"
   merger.tick(clock(20))
   expect merger.holdup() is none
@@ -55,25 +57,25 @@ test "when every feed is silent, no item is stranded, and the first to wake carr
   var merger = merger_of(["a", "b"], options)
   send(edit merger, "a", 7)
   send(edit merger, "b", 3)
-  for seconds in [0, 10] { merger.tick(clock(seconds)) }
-  expect drain(edit merger) == "b3 a7" and merger.watermark == at(7) + 1us
-  for seconds in [8, 9] { send(edit merger, "b", seconds) }
+  tick_at(edit merger, [0, 10])
+  expect drain(edit merger) == "b3 a7" and merger.watermark == just_past(7)
+  send_all(edit merger, "b", [8, 9])
   expect drain(edit merger) == "b8"
 }
 
 test "a feed that was set aside ahead of the others counts again as soon as it wakes" {
   var merger = merger_of(["a", "b"], options)
   merger.declare("a", at(100))
-  for seconds in [0, 10] { merger.tick(clock(seconds)) }
+  tick_at(edit merger, [0, 10])
   send(edit merger, "a", 5)
-  expect merger.watermark == at(5) + 1us and drain(edit merger) == "a5"
+  expect merger.watermark == just_past(5) and drain(edit merger) == "a5"
   merger.leave("b")
   expect merger.watermark == at(100)
 }
 
 test "a clock that goes backward sets nobody aside" {
   var merger = merger_of(["a"], options)
-  for seconds in [100, 0, 50] { merger.tick(clock(seconds)) }
+  tick_at(edit merger, [100, 0, 50])
   expect merger.holdup() == "a"
 }
 
@@ -81,7 +83,7 @@ test "a stale reading of the clock doesn't backdate a silence" {
   var merger = merger_of(["a"], options)
   merger.tick(clock(100))
   send(edit merger, "a", 1)
-  for seconds in [0, 50, 101, 110] { merger.tick(clock(seconds)) }
+  tick_at(edit merger, [0, 50, 101, 110])
   expect merger.holdup() == "a"
   merger.tick(clock(111))
   expect merger.holdup() is none
@@ -91,7 +93,7 @@ test "a second tick at the same time still counts" {
   var merger = merger_of(["a"], options)
   merger.tick(clock(100))
   send(edit merger, "a", 1)
-  for seconds in [100, 110] { merger.tick(clock(seconds)) }
+  tick_at(edit merger, [100, 110])
   expect merger.holdup() is none
 }
 
@@ -99,18 +101,17 @@ test "it takes two ticks to set a feed aside, even with a timeout of 0s" {
   var merger = merger_of(["a"], Options { ..options, idle_after: 0s })
   send(edit merger, "a", 10)
   merger.tick(clock(5))
-  expect merger.status("a")?.state == :running and drain(edit merger) == ""
+  expect state_of(merger, "a") == :running and drain(edit merger) == ""
   merger.tick(clock(5))
-  expect merger.status("a")?.state == :idle and drain(edit merger) == "a10"
-  expect merger.watermark == at(10) + 1us
+  expect state_of(merger, "a") == :idle and drain(edit merger) == "a10"
+  expect merger.watermark == just_past(10)
 }
 
 test "a call that's refused isn't a sign of life" {
   var merger = merger_of(["a"], Options { idle_after: 10s })
   merger.tick(clock(0))
-  last = at(0) + Duration.from_seconds(Int.max_value())
-  expect merger.push("a", last, "") fails :time_out_of_range
+  expect merger.push("a", last_moment, "") fails :time_out_of_range
   expect merger.join("a") fails :already_joined
   merger.tick(clock(10))
-  expect merger.status("a")?.state == :idle
+  expect state_of(merger, "a") == :idle
 }

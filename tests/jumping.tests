@@ -1,15 +1,9 @@
-import feedmerge { Item, Learning, Merger, Options, Status, beginning_of_time }
-import sim
-import tasks
-import ./helpers { at, clock, drain, merger_of, send }
+import feedmerge { Learning, Options, Status, beginning_of_time }
+import ./helpers {
+  at, clock, drain, just_past, last_moment, merger_of, send, send_too_far, state_of, tick_at,
+}
 
 const options = Options { watermark: :fixed_lag(2s), idle_after: 10s, max_lead: 5s, max_jump: 60s }
-
-// Pushes an item that must be handed back whole, as too far ahead.
-fn send_too_far(edit merger: Merger<Text, Text>, id: Str, time: Moment) {
-  item = Item<Text, Text> { feed: id, time, value: "wrong" }
-  expect merger.push(id, time, item.value) == :too_far(item)
-}
 
 test "one wrong timestamp doesn't make the real items late" {
   var merger = merger_of(["a", "b"], options)
@@ -17,7 +11,7 @@ test "one wrong timestamp doesn't make the real items late" {
   send_too_far(edit merger, "a", at(99_000_000_000))
   expect merger.status("a") == Status { state: :running, watermark: at(8), lag: 2s }
   expect merger.size() == 2
-  for seconds in [0, 10] { merger.tick(clock(seconds)) }
+  tick_at(edit merger, [0, 10])
   expect drain(edit merger) == "a10 b10"
   expect merger.push("b", at(22), "real") == :accepted
 }
@@ -25,7 +19,7 @@ test "one wrong timestamp doesn't make the real items late" {
 test "an item may be exactly its feed's max_jump past the front, whichever feed set that" {
   var merger = merger_of(["a", "b"], options)
   send(edit merger, "a", 10)
-  send_too_far(edit merger, "b", at(70) + 1us)
+  send_too_far(edit merger, "b", just_past(70))
   send(edit merger, "b", 70)
   send(edit merger, "a", 130)
 }
@@ -34,7 +28,7 @@ test "a quiet night is added to the allowance, until the front moves" {
   var merger = merger_of(["a", "b"], options)
   merger.tick(clock(0))
   send(edit merger, "a", 10)
-  for seconds in [100, 28_900, 50] { merger.tick(clock(seconds)) }
+  tick_at(edit merger, [100, 28_900, 50])
   send_too_far(edit merger, "a", at(28_871))
   send(edit merger, "a", 28_870)
   send_too_far(edit merger, "a", at(28_931))
@@ -59,10 +53,10 @@ test "an item that's too far ahead isn't a sign of life" {
   send_too_far(edit merger, "a", at(5000))
   send(edit merger, "b", 12)
   merger.tick(clock(10))
-  expect merger.status("a")?.state == :idle
+  expect state_of(merger, "a") == :idle
   expect merger.holdup() == "b" and merger.watermark == at(10)
   send_too_far(edit merger, "a", at(5000))
-  expect merger.status("a")?.state == :idle
+  expect state_of(merger, "a") == :idle
 }
 
 test "an item that's too far ahead teaches no lag" {
@@ -89,8 +83,7 @@ test "the first time is believed, failures come first, and by default there's no
   var merger = merger_of(["a", "b"], options)
   merger.declare("b", beginning_of_time)
   send(edit merger, "a", 1_800_000_000)
-  last = at(0) + Duration.from_seconds(Int.max_value())
-  expect merger.push("a", last, "") fails :time_out_of_range
+  expect merger.push("a", last_moment, "") fails :time_out_of_range
   expect merger.push("c", at(99_000_000_000), "") fails :unknown_feed
   merger.join("c")
   send(edit merger, "c", 99_000_000_000)
@@ -99,7 +92,7 @@ test "the first time is believed, failures come first, and by default there's no
 test "a feed that joins again has its new max_jump, and is judged by what came before" {
   var merger = merger_of(["a"])
   send(edit merger, "a", 10)
-  for seconds in [0, 5] { merger.tick(clock(seconds)) }
+  tick_at(edit merger, [0, 5])
   merger.leave("a")
   merger.join("a", options)
   send_too_far(edit merger, "a", at(76))
@@ -113,14 +106,6 @@ test "a stale tick doesn't start a standstill" {
   var merger = merger_of(["a"], options)
   merger.tick(clock(100))
   send(edit merger, "a", 10)
-  for seconds in [0, 200] { merger.tick(clock(seconds)) }
+  tick_at(edit merger, [0, 200])
   send_too_far(edit merger, "a", at(71))
-}
-
-fn with_max_jump(micros: Int) -> Options { Options { max_jump: micros * 1us } }
-
-test "a negative max_jump panics" {
-  sim.allow_panics(1)
-  expect tasks.isolated(() => with_max_jump(0)) succeeds
-  expect tasks.isolated(() => with_max_jump(-1)) fails tasks.StopReport { .. }
 }

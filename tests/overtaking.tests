@@ -2,57 +2,51 @@
 
 import feedmerge { Limits, Merger, Options }
 import random
-import ./helpers { at, clock, drain, merger_of, send }
-
-const counted = Options { watermark: :fixed_lag(0s), pause_above: 1 }
-const leashed = Options { watermark: :fixed_lag(0s), max_lead: 5s }
-
-// b is active, but silent.
-fn stuck(a: Options, b: Options = Options {}) -> Merger<Text, Text> {
-  var merger = merger_of(["b"], b)
-  merger.join("a", a)
-  merger.set_limits(Limits { max_wait: 10s })
-  merger
+import ./helpers {
+  at, clock, drain, held_up, just_past, pausing_above, send, send_all, state_of, tick_at,
 }
 
+const leashed = Options { watermark: :fixed_lag(0s), max_lead: 5s }
+const ten_seconds = Limits { max_wait: 10s }
+
 // `max_wait` has released a's 1 and 2, and a would be paused by the usual rules.
-fn overtaken(a: Options = counted, b: Options = Options {}) -> Merger<Text, Text> {
-  var merger = stuck(a, b)
-  for seconds in [1, 2] { send(edit merger, "a", seconds) }
+fn overtaken(a: Options = pausing_above(1), b: Options = Options {}) -> Merger<Text, Text> {
+  var merger = held_up(a, ten_seconds, b)
+  send_all(edit merger, "a", [1, 2])
   expect merger.is_paused("a")
-  for seconds in [0, 10] { merger.tick(clock(seconds)) }
+  tick_at(edit merger, [0, 10])
   expect drain(edit merger) == "a1 a2"
-  for seconds in [11, 12, 13] { send(edit merger, "a", seconds) }
-  expect merger.status("a")?.state == :running and not merger.is_paused("a")
+  send_all(edit merger, "a", [11, 12, 13])
+  expect state_of(merger, "a") == :running
   merger
 }
 
 test "no feed is paused until the one that was overtaken is level, or ahead" {
-  var merger = overtaken(each(counted, leashed))
+  var merger = overtaken(each(pausing_above(1), leashed))
   merger.declare("b", at(2))
   expect not merger.is_paused("a")
-  merger.declare("b", each(at(2) + 1us, at(3)))
+  merger.declare("b", each(just_past(2), at(3)))
   expect merger.is_paused("a")
 }
 
 test "removing max_wait ends the spell, and neither setting it again nor max_held starts one" {
-  var merger = stuck(leashed)
+  var merger = held_up(leashed, ten_seconds)
   send(edit merger, "a", 1)
-  for seconds in [0, 10] { merger.tick(clock(seconds)) }
+  tick_at(edit merger, [0, 10])
   send(edit merger, "a", 20)
-  expect merger.status("a")?.state == :running
+  expect state_of(merger, "a") == :running
   merger.set_limits(Limits {})
   expect merger.is_paused("a")
   merger.set_limits(Limits { max_wait: 10s, max_held: 1 })
   expect merger.is_paused("a")
   send(edit merger, "a", 30)
-  expect merger.watermark == at(20) + 1us and merger.forced() == 2 and merger.is_paused("a")
+  expect merger.watermark == just_past(20) and merger.forced() == 2 and merger.is_paused("a")
 }
 
 test "a shorter max_wait that releases an item starts a spell" {
-  var merger = stuck(leashed)
+  var merger = held_up(leashed, ten_seconds)
   send(edit merger, "a", 1)
-  for seconds in [0, 5] { merger.tick(clock(seconds)) }
+  tick_at(edit merger, [0, 5])
   send(edit merger, "a", 20)
   expect merger.is_paused("a")
   merger.set_limits(Limits { max_wait: 5s })
@@ -74,13 +68,13 @@ test "a spell goes on if max_held overtakes a feed in the push with which it cat
   var merger = overtaken(b: Options { watermark: :fixed_lag(0s) })
   merger.set_limits(Limits { max_wait: 10s, max_held: 3 })
   send(edit merger, "b", 3)
-  expect merger.watermark == at(3) + 1us and not merger.is_paused("a")
+  expect merger.watermark == just_past(3) and not merger.is_paused("a")
 }
 
 type Ending = push | declaration | leaving | timeout | removal
 
 test "whichever call ends a spell pauses a feed at once, which later has its whole timeout" {
-  a = Options { ..counted, idle_after: 8s }
+  a = Options { ..pausing_above(1), idle_after: 8s }
   var merger = overtaken(a, Options { watermark: :fixed_lag(0s), idle_after: 12s })
   merger.join("c")
   merger.declare("c", at(3))
@@ -98,14 +92,14 @@ test "whichever call ends a spell pauses a feed at once, which later has its who
     if id != "a" { merger.leave(id) }
   }
 
-  for seconds in [19, 26] { merger.tick(clock(seconds)) }
-  expect merger.status("a")?.state == :running
+  tick_at(edit merger, [19, 26])
+  expect state_of(merger, "a") == :running
   merger.tick(clock(27))
-  expect merger.status("a")?.state == :idle
+  expect state_of(merger, "a") == :idle
 }
 
 test "a reader that obeys the pauses gets each item max_wait after it arrived" {
-  var merger = stuck(each(counted, leashed)), sent = 0, last: Moment? = none
+  var merger = held_up(each(pausing_above(1), leashed), ten_seconds), sent = 0, last: Moment? = none
   for now in 0..=100 {
     while sent <= now and not merger.is_paused("a") {
       send(edit merger, "a", sent)
@@ -146,33 +140,33 @@ test "whatever the options, a stuck feed only delays an obedient reader by max_w
     }
 
     merger.tick(clock(now))
-    if now > 2 * wait { expect merger.watermark == at(now - wait) + 1us }
+    if now > 2 * wait { expect merger.watermark == just_past(now - wait) }
   }
 }
 
 test "a spell ends when the overtaken feed is set aside, and its waking doesn't start another" {
   var merger = overtaken(b: Options { idle_after: 15s })
   merger.tick(clock(15))
-  expect merger.status("b")?.state == :idle and merger.watermark == at(13) and merger.forced() == 2
+  expect state_of(merger, "b") == :idle and merger.watermark == at(13) and merger.forced() == 2
   merger.declare("b", at(0))
-  expect merger.holdup() == "b" and merger.status("a")?.state == :running
+  expect merger.holdup() == "b" and state_of(merger, "a") == :running
   send(edit merger, "a", 14)
-  expect merger.status("a")?.state == :paused
+  expect state_of(merger, "a") == :paused
 }
 
 test "a spell that starts as both limits are set lasts until the feed has caught up with both" {
-  var merger = stuck(Options { ..counted, pause_above: 0 })
+  var merger = held_up(pausing_above(0), ten_seconds)
   send(edit merger, "a", 1)
   merger.tick(clock(0))
-  for seconds in [2, 3, 4] { send(edit merger, "a", seconds) }
+  send_all(edit merger, "a", [2, 3, 4])
   merger.tick(clock(5))
-  expect merger.status("a")?.state == :paused
+  expect state_of(merger, "a") == :paused
 
   merger.set_limits(Limits { max_wait: 5s, max_held: 1 })
-  expect merger.watermark == at(3) + 1us and merger.forced() == 3
-  expect merger.status("a")?.state == :running
+  expect merger.watermark == just_past(3) and merger.forced() == 3
+  expect state_of(merger, "a") == :running
   merger.declare("b", at(3))
-  expect merger.status("a")?.state == :running
-  merger.declare("b", at(3) + 1us)
-  expect merger.status("a")?.state == :paused
+  expect state_of(merger, "a") == :running
+  merger.declare("b", just_past(3))
+  expect state_of(merger, "a") == :paused
 }

@@ -2,15 +2,9 @@
 
 import feedmerge { Item, Merger, Options }
 import random
-import ./helpers { at, clock, merger_of, send }
+import ./helpers { at, clock, merger_of, send, send_too_far, tick_at }
 
 const options = Options { watermark: :fixed_lag(0s), max_jump: 60s }
-
-// Pushes an item that must be too far ahead, and returns it.
-fn refused(edit merger: Merger<Text, Text>, id: Str, seconds: Int) -> Item<Text, Text> {
-  :too_far(item) = merger.push(id, at(seconds), "") else panic("it should be too far ahead")
-  item
-}
 
 // Does as README.md says, and expects every item to be accepted.
 fn recover(edit merger: Merger<Text, Text>, items: [Item<Text, Text>]) {
@@ -29,16 +23,19 @@ fn recover(edit merger: Merger<Text, Text>, items: [Item<Text, Text>]) {
 test "the cure works after a delayed item has ended a standstill" {
   var merger = merger_of(["a"], options)
   send(edit merger, "a", 10)
-  for seconds in [0, 28_800] { merger.tick(clock(seconds)) }
+  tick_at(edit merger, [0, 28_800])
   send(edit merger, "a", 11)
-  items = [refused(edit merger, "a", 28_810), refused(edit merger, "a", 28_850)]
+  items = [send_too_far(edit merger, "a", at(28_810)), send_too_far(edit merger, "a", at(28_850))]
   recover(edit merger, items)
 }
 
 test "the cure works after a first time that's far too early" {
   var merger = merger_of(["a"], options)
   send(edit merger, "a", 0)
-  items = [refused(edit merger, "a", 1_800_000_000), refused(edit merger, "a", 1_800_000_040)]
+  items = [
+    send_too_far(edit merger, "a", at(1_800_000_000)),
+    send_too_far(edit merger, "a", at(1_800_000_040)),
+  ]
   recover(edit merger, items)
 }
 
@@ -58,7 +55,7 @@ test "the cure gets every item accepted, whatever the feeds were doing" (seed: u
   var items = List<Item<Text, Text>>()
   for now in 0..1 + rng.below(12) {
     if rng.below(2) == 0 { merger.declare(ids[rng.below(3)], at(rng.below(10))) }
-    items.push(refused(edit merger, ids[rng.below(3)], 100 + rng.below(20)))
+    items.push(send_too_far(edit merger, ids[rng.below(3)], at(100 + rng.below(20))))
     merger.tick(clock(now))
   }
 

@@ -1,6 +1,6 @@
 // Calls that are refused, and options or limits that can't be built.
 
-import feedmerge { Learning, Options, Refusal }
+import feedmerge { Learning, Limits, Options, Refusal }
 import sim
 import tasks
 
@@ -12,6 +12,10 @@ expect "{Refusal.time_out_of_range}" == "an item's time has to be before the lat
 table Setting | least: Int {
   idle_after  | 0
   max_lead    | 0
+  max_jump    | 0
+  pause_above | 0
+  max_wait    | 0
+  max_held    | 0
   fixed_lag   | 0
   at_least    | 0
   at_most     | 0
@@ -22,6 +26,10 @@ fn Setting.build(self, n: Int) {
   match self {
     :idle_after => _ = Options { idle_after: n * 1us }
     :max_lead => _ = Options { max_lead: n * 1us }
+    :max_jump => _ = Options { max_jump: n * 1us }
+    :pause_above => _ = Options { pause_above: n }
+    :max_wait => _ = Limits { max_wait: n * 1us }
+    :max_held => _ = Limits { max_held: n }
     :fixed_lag => _ = Options { watermark: :fixed_lag(n * 1us) }
     :at_least => _ = Learning { at_least: n * 1us, at_most: 1s }
     :at_most => _ = Learning { at_most: n * 1us }
@@ -34,6 +42,11 @@ test "a setting can be as low as its least, and panics below that" {
   setting = each(Setting.all)
   expect tasks.isolated(() => setting.build(setting.least)) succeeds
   expect tasks.isolated(() => setting.build(setting.least - 1)) fails tasks.StopReport { .. }
+}
+
+test "a count can be as high as any Int" {
+  setting = each(Setting.pause_above, :max_held)
+  expect tasks.isolated(() => setting.build(Int.max_value())) succeeds
 }
 
 fn learning_up_to(at_most: Duration) -> Learning { Learning { at_least: 5s, at_most } }

@@ -1,9 +1,9 @@
 import feedmerge { Item, Merger, beginning_of_time }
-import ./helpers { at, drain, merger_of, send }
+import ./helpers { at, drain, just_past, last_moment, longest, merger_of, send, send_all }
 
 test "items wait until every feed has passed them" {
   var merger = merger_of(["a", "b"])
-  for seconds in [3, 1, 7] { send(edit merger, "a", seconds) }
+  send_all(edit merger, "a", [3, 1, 7])
   send(edit merger, "b", 2)
   merger.declare("a", at(10))
   expect drain(edit merger) == "" and merger.size() == 4
@@ -19,7 +19,7 @@ test "an item at the watermark waits, since an earlier feed may still tie with i
   for id in ["a", "b"] { merger.declare(id, at(5)) }
   expect drain(edit merger) == ""
   send(edit merger, "a", 5)
-  for id in ["a", "b"] { merger.declare(id, at(5) + 1us) }
+  for id in ["a", "b"] { merger.declare(id, just_past(5)) }
   expect drain(edit merger) == "a5 b5"
 }
 
@@ -87,7 +87,7 @@ test "a feed has to join, and only once" {
 
 test "a feed that leaves holds nothing up, and its items keep their turn" {
   var merger = merger_of(["a", "b"])
-  for seconds in [2, 8] { send(edit merger, "a", seconds) }
+  send_all(edit merger, "a", [2, 8])
   send(edit merger, "b", 3)
   merger.declare("b", at(5))
   merger.leave("a")
@@ -98,20 +98,19 @@ test "a feed that leaves holds nothing up, and its items keep their turn" {
 
 test "when the last feed leaves, everything is released, and the merge can start again" {
   var merger = merger_of(["a"])
-  for seconds in [8, 2] { send(edit merger, "a", seconds) }
+  send_all(edit merger, "a", [8, 2])
   merger.leave("a")
-  expect drain(edit merger) == "a2 a8" and merger.watermark == at(8) + 1us
+  expect drain(edit merger) == "a2 a8" and merger.watermark == just_past(8)
   merger.join("a")
   expect merger.push("a", at(8), "") is :late(_)
   send(edit merger, "a", 9)
 }
 
 test "every time that's accepted can be released, at both ends of the range" {
-  first = at(0) - Duration.from_seconds(Int.max_value())
-  last = at(0) + Duration.from_seconds(Int.max_value())
+  first = at(0) - longest
   var merger = merger_of(["a"])
-  expect merger.push("a", last, "last") fails :time_out_of_range
-  expect merger.push("a", last - 1us, "latest") is :accepted
+  expect merger.push("a", last_moment, "last") fails :time_out_of_range
+  expect merger.push("a", last_moment - 1us, "latest") is :accepted
   expect merger.push("a", first, "first") is :accepted
   merger.leave("a")
   expect drain(edit merger) == "first latest"
@@ -125,7 +124,7 @@ test "with no feed left, the combined watermark stops at what has been sent" {
   merger.join("a")
   send(edit merger, "a", 1)
   merger.leave("a")
-  expect merger.watermark == at(1) + 1us
+  expect merger.watermark == just_past(1)
 }
 
 data Partition { topic: Text, number: Int }

@@ -2,7 +2,7 @@
 // out of time.
 
 import feedmerge { Learning, Limits, Merger, Options, Policy }
-import ./helpers { at, clock }
+import ./helpers { at, clock, just_past, tick_at }
 
 const feed_count = 50_000
 const item_count = 100_000
@@ -41,9 +41,7 @@ fn crowd(watermark: Policy) -> Merger<Int, Int> {
 test "any call is cheap if it leaves its feed behind, even if it wakes the feed" {
   learning = Learning { at_least: 5s, at_most: 1m }
   var merger = crowd(each(Policy.declared, :fixed_lag(5s), :learned(learning)))
-  if each(false, true) {
-    for seconds in [0, 10] { merger.tick(clock(seconds)) }
-  }
+  if each(false, true) { tick_at(edit merger, [0, 10]) }
 
   call = each(Call.all)
   for id in 1..feed_count { call.make(edit merger, id) }
@@ -60,12 +58,12 @@ test "any call is cheap if its feed was already ahead" {
 
 test "pushes and heartbeats stay cheap while an idle feed keeps the combined watermark back" {
   var merger = crowd(:declared)
-  for seconds in [0, 10] { merger.tick(clock(seconds)) }
+  tick_at(edit merger, [0, 10])
   merger.declare(0, at(item_count))
   for seconds in 0..item_count {
     merger.declare(0, at(item_count))
     expect merger.push(0, at(seconds), 0) is :accepted
-    expect merger.watermark == at(seconds) + 1us
+    expect merger.watermark == just_past(seconds)
   }
 }
 

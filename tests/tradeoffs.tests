@@ -1,7 +1,7 @@
 // What the rules in README.md and NOTES.md can cost a caller. The owner has accepted each of these.
 
 import feedmerge { Limits, Options }
-import ./helpers { at, clock, drain, merger_of, send }
+import ./helpers { at, clock, drain, just_past, merger_of, send, send_all, state_of, tick_at }
 
 const options = Options { watermark: :fixed_lag(2s), idle_after: 10s, max_lead: 5s }
 
@@ -10,7 +10,7 @@ test "with no max_jump, a time far in the future pauses its feed, and can make t
   send(edit merger, "a", 99_000_000_000)
   send(edit merger, "b", 1)
   expect merger.is_paused("a")
-  for seconds in [0, 10] { merger.tick(clock(seconds)) }
+  tick_at(edit merger, [0, 10])
   expect merger.watermark == at(99_000_000_000) - 2s
   expect merger.push("b", at(12), "") is :late(_)
 }
@@ -26,7 +26,7 @@ test "a feed whose items run ahead of its declarations isn't paused" {
 test "after every feed was idle, an item can be late although it's within its feed's lag" {
   var merger = merger_of(["a"], options)
   send(edit merger, "a", 10)
-  for seconds in [0, 10] { merger.tick(clock(seconds)) }
+  tick_at(edit merger, [0, 10])
   expect drain(edit merger) == "a10" and merger.status("a")?.watermark == at(8)
   expect merger.push("a", at(each(9, 10)), "") is :late(_)
 }
@@ -38,13 +38,13 @@ test "a stale reading that doesn't go backward shortens a timeout" {
   send(edit merger, "a", 100)  // Suppose that this comes 99 seconds after the reading.
   merger.tick(reading)
   merger.tick(clock(100))
-  expect merger.status("a")?.state == :idle
+  expect state_of(merger, "a") == :idle
 }
 
 test "after a reading far in the future, nobody is set aside" {
   var merger = merger_of(["a"], options)
   merger.tick(MonotonicTime.distant_future())
-  for seconds in [0, 1000] { merger.tick(clock(seconds)) }
+  tick_at(edit merger, [0, 1000])
   expect merger.holdup() == "a"
 }
 
@@ -63,7 +63,7 @@ const wary = Options { ..options, max_jump: 60s }
 
 test "a wrong time within the allowance is believed, and items are late until they reach it" {
   var merger = merger_of(["a"], wary)
-  for seconds in [10, 70] { send(edit merger, "a", seconds) }
+  send_all(edit merger, "a", [10, 70])
   expect merger.push("a", at(each(11, 67)), "") is :late(_)
   send(edit merger, "a", 68)
 }
@@ -125,10 +125,10 @@ test "with a count below what they send within their lag, feeds take turns" {
 test "a limit can overtake a paused feed's unread items" {
   var merger = merger_of(["a", "b", "c"], Options { watermark: :fixed_lag(0s), pause_above: 1 })
   merger.set_limits(Limits { max_wait: 10s })
-  for seconds in [1, 2] { send(edit merger, "a", seconds) }
+  send_all(edit merger, "a", [1, 2])
   send(edit merger, "c", 5)
   expect merger.is_paused("a")
-  for seconds in [0, 10] { merger.tick(clock(seconds)) }
+  tick_at(edit merger, [0, 10])
   expect merger.push("a", at(3), "") is :late(_)
 }
 
@@ -153,7 +153,7 @@ test "with a limit, a feed that's stuck no longer holds the merge up, and its it
     merger.tick(clock(seconds))
   }
 
-  expect merger.holdup() == "a" and merger.watermark == at(1190) + 1us
+  expect merger.holdup() == "a" and merger.watermark == just_past(1190)
 }
 
 test "with a limit, one fast clock makes the other feeds' items late" {
@@ -184,7 +184,7 @@ test "an item can be held for max_wait and nearly two intervals between ticks" {
   merger.set_limits(Limits { max_wait: 11s })
   merger.tick(clock(0))
   send(edit merger, "a", 0)
-  for seconds in [10, 20] { merger.tick(clock(seconds)) }
+  tick_at(edit merger, [10, 20])
   expect drain(edit merger) == ""
   merger.tick(clock(30))
   expect drain(edit merger) == "a0"
@@ -195,6 +195,6 @@ test "after a reading far in the future, no wait starts" {
   merger.set_limits(Limits { max_wait: 10s })
   merger.tick(MonotonicTime.distant_future())
   send(edit merger, "a", 0)
-  for seconds in [0, 1000] { merger.tick(clock(seconds)) }
+  tick_at(edit merger, [0, 1000])
   expect drain(edit merger) == ""
 }

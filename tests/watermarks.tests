@@ -1,9 +1,9 @@
 import feedmerge { Learning, Options, beginning_of_time }
-import ./helpers { at, drain, merger_of, send }
+import ./helpers { at, drain, merger_of, send, send_all }
 
 test "a fixed lag trails the newest item" {
   var merger = merger_of(["a"], Options { watermark: :fixed_lag(3s) })
-  for seconds in [10, 7, 12, 9] { send(edit merger, "a", seconds) }
+  send_all(edit merger, "a", [10, 7, 12, 9])
   expect merger.watermark == at(9) and drain(edit merger) == "a7"
   expect merger.push("a", at(8), "") is :late(_)
   send(edit merger, "a", 20)
@@ -15,7 +15,7 @@ test "a late item teaches the lag, so the next one like it is in time" {
   send(edit merger, "a", 10)
   expect merger.push("a", at(6), "") is :late(_)
   expect merger.watermark == at(10)
-  for seconds in [20, 16] { send(edit merger, "a", seconds) }
+  send_all(edit merger, "a", [20, 16])
   expect merger.watermark == at(16)
 }
 
@@ -41,7 +41,7 @@ test "a feed with a lag can declare a watermark too" {
 test "a timestamp far in the future releases nothing that another feed hasn't passed" {
   var merger = merger_of(["a", "b"], Options { watermark: :fixed_lag(0s) })
   send(edit merger, "a", 99_000_000_000)
-  for seconds in [1, 2] { send(edit merger, "b", seconds) }
+  send_all(edit merger, "b", [1, 2])
   expect merger.watermark == at(2) and drain(edit merger) == "b1"
 }
 
