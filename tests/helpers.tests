@@ -74,3 +74,16 @@ pub fn state_of(merger: Merger<Text, Text>, id: Str) -> State? {
   expect merger.is_paused(id) == (state == :paused)
   state
 }
+
+pub const monday = 200_000
+
+// a has just been set aside, and b has declared that it's closed until Monday.
+pub fn closed_until_monday() -> Merger<Text, Text> {
+  var merger = Merger<Text, Text>.new()
+  merger.join("a", Options { watermark: :fixed_lag(0s), idle_after: 30s })
+  merger.join("b", Options { idle_after: 30s, max_lead: 300s })
+  send(edit merger, "a", 10)
+  merger.declare("b", at(monday))
+  tick_at(edit merger, [0, 30])
+  merger
+}

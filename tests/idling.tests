@@ -1,6 +1,9 @@
-import feedmerge { Options }
+// Setting silent feeds aside, and what the combined watermark does meanwhile.
+
+import feedmerge { Options, beginning_of_time }
 import ./helpers {
-  at, clock, drain, just_past, last_moment, merger_of, send, send_all, state_of, tick_at,
+  at, clock, closed_until_monday, drain, just_past, merger_of, monday, send, send_all, state_of,
+  tick_at,
 }
 
 const options = Options { watermark: :fixed_lag(0s), idle_after: 10s }
@@ -107,11 +110,54 @@ test "it takes two ticks to set a feed aside, even with a timeout of 0s" {
   expect merger.watermark == just_past(10)
 }
 
-test "a call that's refused isn't a sign of life" {
-  var merger = merger_of(["a"], Options { idle_after: 10s })
-  merger.tick(clock(0))
-  expect merger.push("a", last_moment, "") fails :time_out_of_range
-  expect merger.join("a") fails :already_joined
-  merger.tick(clock(10))
-  expect state_of(merger, "a") == :idle
+// A feed that has declared far ahead, beside one that falls idle.
+
+test "a declaration far ahead doesn't make an idle feed's next item late" {
+  var merger = closed_until_monday()
+  expect state_of(merger, "a") == :idle and drain(edit merger) == "a10"
+  expect merger.watermark == just_past(10)
+  expect state_of(merger, "b") == :running and merger.holdup() == "b"
+  send(edit merger, "a", 41)
+  expect merger.watermark == at(41) and merger.holdup() == "a" and merger.is_paused("b")
+}
+
+test "an item that's accepted lets the combined watermark follow, as far as the active feeds allow" {
+  var merger = closed_until_monday()
+  send(edit merger, "b", 20)
+  expect merger.watermark == just_past(20) and drain(edit merger) == "a10 b20"
+  send(edit merger, "b", monday + 5)
+  expect merger.watermark == at(monday)
+  expect merger.push("a", at(41), "") is :late(_)
+}
+
+test "when the idle feed leaves, the combined watermark follows the declaration at once" {
+  var merger = closed_until_monday()
+  merger.leave("a")
+  expect merger.watermark == at(monday)
+}
+
+test "while a feed is idle, declarations alone don't move the combined watermark" {
+  var merger = merger_of(["b"])
+  merger.join("a", Options { idle_after: 30s })
+  merger.declare("b", at(100))
+  tick_at(edit merger, [0, 30])
+  expect state_of(merger, "a") == :idle and merger.watermark == beginning_of_time
+  merger.declare("a", at(50))
+  expect merger.watermark == at(50)
+}
+
+test "the combined watermark stays at the newest item until the last idle feed wakes or leaves" {
+  var merger = merger_of(["a", "b"], Options { idle_after: 30s })
+  merger.join("c")
+  send(edit merger, "c", 10)
+  merger.declare("c", at(500))
+  tick_at(edit merger, [0, 30])
+  for id in ["a", "b"] { expect state_of(merger, id) == :idle }
+  expect merger.watermark == just_past(10)
+
+  merger.declare("a", at(400))
+  expect state_of(merger, "a") == :running and merger.holdup() == "a"
+  expect merger.watermark == just_past(10)
+  merger.leave("b")
+  expect merger.watermark == at(400)
 }

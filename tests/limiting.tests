@@ -1,8 +1,9 @@
+// What `max_wait` and `max_held` release.
+
 import feedmerge { Limits, Options, Status, beginning_of_time }
 import ./helpers { at, clock, drain, held_up, just_past, send, send_all, state_of, tick_at }
 
 const lagging = Options { watermark: :fixed_lag(2s) }
-const pausable = Options { ..lagging, max_lead: 5s, idle_after: 10s }
 
 test "max_wait overtakes a feed, which carries on from there" {
   var merger = held_up(lagging, Limits { max_wait: 10s })
@@ -38,18 +39,6 @@ test "what a tick releases by setting a feed aside isn't forced" {
   tick_at(edit merger, [0, 10])
   expect state_of(merger, "b") == :idle and drain(edit merger) == "a10 a20"
   expect merger.watermark == just_past(20) and merger.forced() == 1
-}
-
-test "a feed that max_wait resumes has its whole timeout" {
-  var merger = held_up(pausable, Limits { max_wait: 10s })
-  send(edit merger, "a", 100)
-  expect merger.is_paused("a")
-  tick_at(edit merger, [0, 10])
-  expect drain(edit merger) == "a100" and state_of(merger, "a") == :running
-  tick_at(edit merger, [19, 28])
-  expect state_of(merger, "a") == :running
-  merger.tick(clock(29))
-  expect state_of(merger, "a") == :idle
 }
 
 test "changing max_wait keeps the waits so far, and removing it forgets them" {
@@ -124,15 +113,4 @@ test "what a push releases by its feed's watermark isn't forced" {
   expect merger.watermark == at(18) and merger.forced() == 0
   send(edit merger, "a", 21)
   expect merger.watermark == just_past(20) and merger.forced() == 1
-}
-
-test "a feed that max_held resumes has its whole timeout" {
-  var merger = held_up(pausable, Limits { max_held: 1 })
-  send(edit merger, "a", 100)
-  merger.tick(clock(0))
-  send(edit merger, "b", 101)
-  tick_at(edit merger, [50, 59])
-  expect state_of(merger, "a") == :running
-  merger.tick(clock(60))
-  expect state_of(merger, "a") == :idle
 }

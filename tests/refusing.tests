@@ -3,10 +3,27 @@
 import feedmerge { Learning, Limits, Options, Refusal }
 import sim
 import tasks
+import ./helpers { at, clock, last_moment, merger_of, state_of }
 
 expect "{Refusal.unknown_feed}" == "that feed hasn't joined the merge"
 expect "{Refusal.already_joined}" == "that feed has already joined the merge"
 expect "{Refusal.time_out_of_range}" == "an item's time has to be before the latest Moment"
+
+test "a feed has to join, and only once" {
+  var merger = merger_of(["a"])
+  expect merger.join("a") fails :already_joined
+  expect merger.push("b", at(1), "") fails :unknown_feed
+  expect merger.declare("b", at(1)) fails :unknown_feed
+}
+
+test "a call that's refused isn't a sign of life" {
+  var merger = merger_of(["a"], Options { idle_after: 10s })
+  merger.tick(clock(0))
+  expect merger.push("a", last_moment, "") fails :time_out_of_range
+  expect merger.join("a") fails :already_joined
+  merger.tick(clock(10))
+  expect state_of(merger, "a") == :idle
+}
 
 // Each setting, and the least that it may be. Durations are in microseconds.
 table Setting | least: Int {

@@ -1,3 +1,5 @@
+// Which items come out, and in what order, as feeds send, join and leave.
+
 import feedmerge { Item, Merger, beginning_of_time }
 import ./helpers { at, drain, just_past, last_moment, longest, merger_of, send, send_all }
 
@@ -76,13 +78,6 @@ test "the holdup is the slowest feed, and the first of several" {
   merger.declare("b", at(9))
   merger.declare("c", at(7))
   expect merger.holdup() == "a"
-}
-
-test "a feed has to join, and only once" {
-  var merger = merger_of(["a"])
-  expect merger.join("a") fails :already_joined
-  expect merger.push("b", at(1), "") fails :unknown_feed
-  expect merger.declare("b", at(1)) fails :unknown_feed
 }
 
 test "a feed that leaves holds nothing up, and its items keep their turn" {

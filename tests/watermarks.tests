@@ -1,4 +1,6 @@
-import feedmerge { Learning, Options, beginning_of_time }
+// A feed's own watermark and lag.
+
+import feedmerge { Learning, Options, Status, beginning_of_time }
 import ./helpers { at, drain, merger_of, send, send_all }
 
 test "a fixed lag trails the newest item" {
@@ -70,4 +72,15 @@ test "a feed that joins again learns its lag afresh, and keeps its place in the 
   expect merger.push("a", at(10), "2") is :accepted
   for id in ["a", "b"] { merger.declare(id, at(11)) }
   expect drain(edit merger) == "8 9 2 1"
+}
+
+test "each feed has a status" {
+  var merger = merger_of(["b"])
+  merger.join("a", Options { watermark: :learned(Learning { at_most: 1m }) })
+  send_all(edit merger, "a", [10, 7])
+  merger.declare("b", at(4))
+  expect merger.feed_ids() == ["a", "b"]
+  expect merger.status("a") == Status { state: :running, watermark: at(10), lag: 3s }
+  expect merger.status("b") == Status { state: :running, watermark: at(4), lag: none }
+  expect merger.status("c") is none and not merger.is_paused("c")
 }
