@@ -5,6 +5,12 @@ import random
 
 const item_count = 10_000_000
 
+// Prints how long each item has taken since `start`.
+fn report(name: Str, start: MonotonicTime, details: Str) {
+  nanoseconds = (Clock.monotonic() - start).micros() * 1000 / item_count
+  Console.print("{name}: {nanoseconds} ns an item, {details}")
+}
+
 // An item is sent each microsecond, and is up to `disorder` microseconds old. With no disorder the
 // feeds take turns, which is the slowest case, since each push comes from the feed that's furthest
 // behind.
@@ -27,11 +33,9 @@ fn measure(feed_count: Int, disorder: Int, pause_above: Count? = none) {
   while merger.next() is not none { released += 1 }
   if released + late != item_count { panic("every item is released or late") }
 
-  nanoseconds = (Clock.monotonic() - start).micros() * 1000 / item_count
   option = if pause_above is some(count) { ", pause_above {count}" } else { "" }
-  Console.print(
-    "{feed_count} feeds{option}, disorder {disorder} us: {nanoseconds} ns an item, {late} late, at most {most_held} held"
-  )
+  name = "{feed_count} feeds{option}, disorder {disorder} us"
+  report(name, start, "{late} late, at most {most_held} held")
 }
 
 // One feed never sends, so the limits release everything, and nothing is taken.
@@ -47,8 +51,7 @@ fn measure_held_up(name: Str, feed_count: Int, limits: Limits) {
     if n % 1000 == 0 { merger.tick(start + n * 1us) }
   }
 
-  nanoseconds = (Clock.monotonic() - start).micros() * 1000 / item_count
-  Console.print("{feed_count} feeds, {name}: {nanoseconds} ns an item, {merger.forced()} forced")
+  report("{feed_count} feeds, {name}", start, "{merger.forced()} forced")
 }
 
 fn main() {

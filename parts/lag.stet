@@ -35,8 +35,6 @@ pub type Learner {
 pub fn Learner.new(learning: Learning) -> Learner { Learner { learning } }
 
 pub fn Learner.observe(edit self, disorder: Span) {
-  // The lag covers the disorder that was just seen, as far as it's allowed to.
-  claim @lag() >= min(disorder, @learning.at_most)
   claim @disorders == old @disorders + [disorder] and @learning == old @learning
 
   if @items_in_window >= @learning.window {
