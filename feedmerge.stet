@@ -320,6 +320,7 @@ pub inline fn Merger.push(edit self, id: Id, time: Moment, take value: T) -> Out
 
   claim @are_others_kept(id, old @roster.feeds)
 
+  // To look the feed up just once, an unknown one is otherwise left for `observe` to find.
   if time == end_of_time {
     fail if @roster.feeds.has(id) { :time_out_of_range } else { :unknown_feed }
   }
@@ -340,14 +341,16 @@ pub inline fn Merger.push(edit self, id: Id, time: Moment, take value: T) -> Out
 
   @pacer.advance(edit @watermark, @roster.feeds, @front.past_newest, change)
 
-  // This is where the feeds alone take it, and the new item has no wait for `max_wait` to act on.
+  // The feeds alone have moved it this far. The new item has no wait yet, so `max_wait` can't act.
   prove @watermark == max(old @watermark, allowed_by(@roster.feeds, @front.past_newest))
   prove @limiter.is_in_step(@backlog, @watermark, @latest_tick)
   prove @limiter.is_none_overdue(@watermark, @backlog, @latest_tick)
   @limiter.enforce_max_held(edit @watermark, edit @backlog)
 
-  // The limit has only put the same items in another order.
+  // `max_held` adds no item, so the front is still past them all.
   prove every entry in @backlog.entries() { entry.item.time < @front.past_newest }
+
+  // Moving the combined watermark has paused no feed, so none has a silence to forget for that.
   proof pauses_nobody(@roster.feeds, old @watermark, @watermark)
   @pacer.settle_pauses(edit @roster, @watermark, change)
   outcome
@@ -429,6 +432,8 @@ pub fn Merger.tick(edit self, now: MonotonicTime) {
   // No more items are held than before, so `max_held` has nothing to do.
   prove @backlog.count_from(old @watermark) == (old @backlog).count_from(old @watermark)
   prove @backlog.count_from(@watermark) <= @backlog.count_from(old @watermark)
+
+  // Moving the combined watermark has paused no feed, so none has a silence to forget for that.
   proof pauses_nobody(@roster.feeds, old @watermark, @watermark)
   @pacer.settle_pauses(edit @roster, @watermark, :let_go, max_wait)
 

@@ -410,7 +410,6 @@ pub fn gets_out(
   merger.tick(first)
   for step in steps {
     invariant is_out_or_timed(merger, item.time, arrival, first)
-    invariant merger.limits() == (old merger).limits()
 
     if step is :set_limits(_) { continue }
     call(edit merger, step) catch _ {}

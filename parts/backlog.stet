@@ -33,10 +33,11 @@ pub fn Backlog.earliest_unqueued(self) -> Moment? {
       and any entry in @unqueued() { entry.item.time == time }
   }
 
+  // A user's release proves this again for their own types, and some of those need these steps.
   proof heap_root_is_minimum(@heap.items(), comes_first)
   earliest = (try @heap.peek()).item.time
 
-  // A user's release proves this again for their own types, and some of those need these steps.
+  // Nothing in the heap is earlier than its root.
   prove every entry in @heap.items() { entry.item.time >= earliest }
 
   // So the whole heap is counted.

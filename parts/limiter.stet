@@ -91,6 +91,8 @@ pub fn Limiter.enforce_max_wait<Id: Ordered + Owned, T: Owned>(
   var until = watermark
   while @waits.first() is some(wait) and (wait.until <= until or now - wait.since >= max_wait) {
     decreases @waits.size
+
+    // Dropping the first Wait leaves the others in order.
     invariant until >= watermark and are_rising(@waits.items())
 
     until = max(until, wait.until)
@@ -102,6 +104,8 @@ pub fn Limiter.enforce_max_wait<Id: Ordered + Owned, T: Owned>(
   prove are_timed(backlog.entries(), @waits.items(), @starts, until)
   prove are_needed(backlog.entries(), @waits.items(), @starts, until)
   prove @is_none_overdue(until, backlog, now)
+
+  // It only moves to just past an item whose wait is over.
   prove until == watermark or @is_past_overdue(until, backlog, now)
   _ = backlog.queue_before(watermark)
   has_released = until > watermark
