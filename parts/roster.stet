@@ -126,9 +126,15 @@ pub fn Roster.time_silences(edit self, now: MonotonicTime, combined: Moment, may
     }
   } else {
     for id, edit feed in @feeds {
+      // A user's release proves this again for their own types, and some need these two steps.
+      spec was = feed
+      prove has_too_many(@tallies, id, combined) == is_past_its_count(feed, combined)
       if not feed.has_reason_to_pause(combined, has_too_many(@tallies, id, combined)) {
         feed.tick(now)
       }
+
+      // The Tally agrees with the rule, so the feed was ticked unless the rule pauses it.
+      prove feed.is_ticked(was, now, calls_for_pause(was, combined))
     }
   }
 }
