@@ -345,10 +345,11 @@ pub inline fn Merger.push(edit self, id: Id, time: Moment, take value: T) -> Out
   prove @watermark == max(old @watermark, allowed_by(@roster.feeds, @front.past_newest))
   prove @limiter.is_in_step(@backlog, @watermark, @latest_tick)
   prove @limiter.is_none_overdue(@watermark, @backlog, @latest_tick)
+  spec unlimited = @backlog.entries()
   @limiter.enforce_max_held(edit @watermark, edit @backlog)
 
   // `max_held` adds no item, so the front is still past them all.
-  prove every entry in @backlog.entries() { entry.item.time < @front.past_newest }
+  proof backlog.stays_before(unlimited, @backlog.entries(), @front.past_newest)
 
   // Moving the combined watermark has paused no feed, so none has a silence to forget for that.
   proof pauses_nobody(@roster.feeds, old @watermark, @watermark)

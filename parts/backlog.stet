@@ -134,6 +134,17 @@ pub spec fn Backlog.count_from(self, time: Moment) -> Int {
   @entries().count(entry => entry.item.time >= time)
 }
 
+// Putting the items in another order leaves them before any time that they were all before. It's a
+// lemma because, for some users' types, the prover doesn't find this in the middle of a push.
+pub proof fn stays_before<Id: Ordered + Owned, T: Owned>(
+  before: [Entry<Id, T>],
+  after: [Entry<Id, T>],
+  cutoff: Moment,
+) {
+  require is_permutation(after, before) and every entry in before { entry.item.time < cutoff }
+  claim every entry in after { entry.item.time < cutoff }
+}
+
 // Whether the queue is in order, and all of it comes before the rest.
 spec fn is_sorted_queue<Id: Ordered + Owned, T: Owned>(
   queue: [Entry<Id, T>],

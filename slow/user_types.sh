@@ -39,3 +39,4 @@ END
 release_with '(Text, Int)' '("a", 1)' Reading 'Reading { name: "x", level: 1.5 }'
 release_with Text '"a"' 'List<u8>' '[1, 2]'
 release_with u8 1 F64 1.5
+release_with Int 1 Reading 'Reading { name: "x", level: 1.5 }'
