@@ -1,6 +1,6 @@
 // Learns how far a feed's watermark should trail its newest item.
 
-import ./basics { Span }
+import ./basics { Count, Span }
 
 pub type Window = Int where it >= 1
 
@@ -16,7 +16,7 @@ pub data Learning { at_least: Span = 0s, at_most: Span, window: Window = 1000 }
 // kept, so the time and the memory don't depend on the window's size.
 pub type Learner {
   pub readonly learning: Learning,
-  items_in_window: Size = 0,
+  items_in_window: Count = 0,
   worst: Span = 0s,
   worst_before: Span = 0s,
   // Every disorder that has been seen, for claims to be stated in. This takes no memory.

@@ -54,17 +54,16 @@ pub inline fn Pacer.advance(
   claim watermark == max(old watermark, allowed_by(all, past_newest))
   claim is_floor_of(@floor, all, watermark) and @pausing == old @pausing
 
-  if change is :nothing {
-    if @floor <= watermark { return }
+  // If an active feed was holding the combined watermark, one still is.
+  if change is not :let_go and @floor <= watermark { return }
 
-    // Only an idle feed is keeping it back, so it follows the newest item as far as the floor.
-    if past_newest < @floor {
-      watermark = max(watermark, past_newest)
-      return
-    }
+  // If only an idle feed is keeping it back, it follows the newest item as far as the floor.
+  if change is :nothing and past_newest < @floor {
+    watermark = max(watermark, past_newest)
+    return
   }
 
-  // The other changes leave a feed that isn't ahead, so the combined watermark stays where it is.
+  // The floor is now out of date. Nothing moves if a feed has joined, or is still awaited.
   @floor = beginning_of_time
   if change is :nothing | :let_go { @follow_slowest(edit watermark, all, past_newest) }
 }
